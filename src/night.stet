@@ -1,0 +1,109 @@
+// What the operator enters, as it's written in the night's JSON file.
+//
+// The ranges are far wider than any real telescope needs. They catch a wrong unit, and keep every
+// number in the simulation finite.
+import json { Json }
+import ./mirror { Travel }
+import ./stability { Delay, Gain }
+
+pub data Night {
+  telescope: Telescope,
+  atmosphere: Atmosphere,
+  guide_star: GuideStar,
+  sensor: SensorLayout,
+  mirror: MirrorLayout,
+  control: Control,
+}
+
+pub Night is Json { control as "loop" }
+
+pub data Telescope {
+  diameter_m: Diameter,
+  obstruction_m: Obstruction = 0.0,  // the diameter of the secondary mirror's shadow
+  science_wavelength_nm: Wavelength = 2200.0,
+} where obstruction_m <= 0.9 * diameter_m, "obstruction_m can be at most 90% of diameter_m"
+
+pub type Diameter = F64 where 0.1 <= it <= 100.0
+pub type Obstruction = F64 where 0.0 <= it <= 90.0
+pub type Wavelength = F64 where 300.0 <= it <= 30_000.0
+
+pub data Atmosphere {
+  seeing_arcsec: Seeing,  // at 500 nm, along the line of sight
+  outer_scale_m: OuterScale = 25.0,
+  layers: List<Layer>,
+} where layers.any(layer => layer.weight > 0.0), "needs a layer whose weight is above 0"
+
+pub type Seeing = F64 where 0.01 <= it <= 20.0
+pub type OuterScale = F64 where 1.0 <= it <= 1000.0
+
+pub data Layer {
+  weight: Weight,  // its part of the turbulence, relative to the other layers' weights
+  wind_m_s: WindSpeed,
+  toward_deg: Bearing,  // clockwise from the mirror's first row, which is north
+}
+
+pub type Weight = F64 where 0.0 <= it <= 1e9
+pub type WindSpeed = F64 where 0.0 <= it <= 500.0
+pub type Bearing = F64 where -360.0 <= it <= 360.0
+
+pub data GuideStar { magnitude: Magnitude }  // in the R band
+
+pub type Magnitude = F64 where -5.0 <= it <= 30.0
+
+// A square grid of lenslets that just covers the opening.
+pub data SensorLayout {
+  lenslets_across: LensletCount,
+  throughput: Throughput = 0.3,   // the share of the star's light that ends up detected
+  read_noise_e: ReadNoise = 0.0,  // in electrons for each pixel and frame
+}
+
+pub type LensletCount = Int where 1 <= it <= 128
+pub type Throughput = F64 where 0.0001 <= it <= 1.0
+pub type ReadNoise = F64 where 0.0 <= it <= 1000.0
+
+// A square grid of actuators, whose outer rows and columns touch the opening's rim.
+pub data MirrorLayout {
+  actuators_across: ActuatorCount,
+  travel_um: Travel,
+  dead: List<Actuator> = [],
+}
+  where dead.all(actuator => max(actuator.row, actuator.column) <= actuators_across),
+    "a dead actuator's row and column can be at most actuators_across"
+
+pub type ActuatorCount = Int where 2 <= it <= 129
+
+// Rows are counted from 1 at the north, and columns from 1 at the west.
+pub data Actuator { row: GridLine, column: GridLine }
+
+pub type GridLine = Int where 1 <= it <= 129
+
+// The loop's delay, and the settings to try.
+pub data Control { delay_frames: Delay, speeds_hz: Speeds, gains: Gains = usual_gains }
+
+pub type Speed = Int where 1 <= it <= 100_000
+pub type Speeds = List<Speed> where not it.is_empty(), "needs at least one speed"
+pub type Gains = List<Gain> where not it.is_empty(), "needs at least one gain"
+
+const usual_gains: List<Gain> = [
+  0.01, 0.015, 0.02, 0.03, 0.05, 0.07, 0.1, 0.15, 0.2, 0.25, 0.3, 0.35, 0.4, 0.45, 0.5, 0.6, 0.7,
+  0.8, 0.9, 1.0, 1.2, 1.4, 1.6,
+]
+
+// Rejects unknown names, so that a misspelled "dead" can't go unnoticed.
+pub fn parse(source: [u8]) -> Night { json.decode_strict<Night>(source, accepts_non_finite: false) }
+
+// Returns whether each actuator is dead, row by row.
+pub fn MirrorLayout.dead_map(self) -> List<Bool> {
+  claim result.size == @actuators_across * @actuators_across
+  claim every actuator in @dead {
+    result[(actuator.row - 1) * @actuators_across + actuator.column - 1]
+  }
+
+  across = @actuators_across
+  var is_dead = List.filled(across * across, false)
+  for actuator in @dead {
+    is_dead[(actuator.row - 1) * across + actuator.column - 1] = true
+  }
+
+  is_dead
+}

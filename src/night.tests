@@ -1,0 +1,48 @@
+import ./samples { small_json, small_night }
+
+const paranal: [u8] = embed "../examples/paranal.json"
+
+// Returns what's wrong with the small night after one change to its text.
+fn complaint(before: Str, after: Str) -> Text {
+  _ = parse(small_json.replace(before, after)) catch e { return "{e}" }
+  "nothing"
+}
+
+test "the example is read" {
+  tonight = parse(paranal)
+  expect tonight.atmosphere.layers[2] == Layer { weight: 15.0, wind_m_s: 32.0, toward_deg: 85.0 }
+  expect tonight.control.gains == usual_gains
+}
+
+test "what's left out has a default" {
+  tonight = small_night()
+  expect tonight.atmosphere.outer_scale_m == 25.0 and tonight.sensor.throughput == 0.3
+}
+
+test "dead actuators are counted from 1, row by row, and may be repeated" {
+  dead: List<Actuator> = [Actuator { row: 1, column: 2 }, Actuator { row: 1, column: 2 }]
+  layout = MirrorLayout { actuators_across: 2, travel_um: 1.0, dead }
+  expect layout.dead_map() == [false, true, false, false]
+}
+
+test "a mistake is refused, with its place" {
+  expect complaint(`"dead"`, `"daed"`)
+    == `"mirror": line 9: daed isn't allowed here. Did you mean dead?`
+  expect complaint(`"dead": []`, `"dead": [{ "row": 6, "column": 1 }]`)
+    == `"mirror": a dead actuator's row and column can be at most actuators_across`
+  expect complaint(`"dead": []`, `"dead": [{ "row": 1, "column": 0 }]`)
+    == `"mirror.dead[0].column": must be 1 to 129`
+  expect complaint(`"delay_frames": 2`, `"delay_frames": 0`)
+    == `"loop.delay_frames": must be 1 to 100`
+  expect complaint(`"delay_frames": 2`, `"delay_frames": 1.5`)
+    == `"loop.delay_frames": must be a whole number`
+  expect complaint(`"weight": 1`, `"weight": 0`)
+    == `"atmosphere": needs a layer whose weight is above 0`
+  expect complaint(`"wind_m_s": 10`, `"wind_m_s": -1`)
+    == `"atmosphere.layers[0].wind_m_s": must be 0.0 to 500.0`
+  expect complaint(`"obstruction_m": 0.4`, `"obstruction_m": 2`)
+    == `"telescope": obstruction_m can be at most 90% of diameter_m`
+  expect complaint("[200, 500]", "[]") == `"loop.speeds_hz": needs at least one speed`
+  expect complaint("[0.2, 0.5]", "[0.2, 0]") == `"loop.gains[1]": must be 0.001 to 100.0`
+  expect complaint("0.8", "1e999") == `"atmosphere.seeing_arcsec": is out of range`
+}
