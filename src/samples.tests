@@ -1,4 +1,5 @@
-// A telescope that's small enough for tests to simulate quickly.
+// What the tests share: a telescope that is small enough to simulate quickly, and plain helpers.
+import ./air { Wave }
 import ./night { Night }
 
 pub const small_json = """
@@ -17,4 +18,9 @@ pub const small_json = """
 
 pub fn small_night() -> Night {
   night.parse(small_json) catch e { panic("{e}") }
+}
+
+// Adds up the waves at one place and time, in the obvious way.
+pub fn height_at(waves: [Wave], x: F64, y: F64, seconds: F64) -> F64 {
+  waves.sum(w => w.height * (w.kx * x + w.ky * y + w.phase - w.rate * seconds).cos())
 }
