@@ -1,6 +1,7 @@
 // What the tests share: a telescope that is small enough to simulate quickly, and plain helpers.
 import ./air { Wave }
 import ./night { Night }
+import ./pupil { Grid }
 
 pub const small_json = """
   \{
@@ -23,4 +24,18 @@ pub fn small_night() -> Night {
 // Adds up the waves at one place and time, in the obvious way.
 pub fn height_at(waves: [Wave], x: F64, y: F64, seconds: F64) -> F64 {
   waves.sum(w => w.height * (w.kx * x + w.ky * y + w.phase - w.rate * seconds).cos())
+}
+
+// Returns a wavefront's slopes, by averaging along the opposite edges of each lenslet.
+pub fn plain_slopes(lenslets: Grid, height: fn(F64, F64) -> F64) -> List<F64> {
+  half = lenslets.spacing / 2.0
+  offsets = List.filled_by(32, i => (F64(i) - 15.5) / 16.0 * half)
+  var along_x = List<F64>(), along_y = List<F64>()
+  for cell in lenslets.cells {
+    (x, y) = (lenslets.centers[cell.column], lenslets.centers[cell.row])
+    along_x.push(offsets.sum(d => height(x + half, y + d) - height(x - half, y + d)) / 32.0)
+    along_y.push(offsets.sum(d => height(x + d, y + half) - height(x + d, y - half)) / 32.0)
+  }
+
+  along_x + along_y
 }

@@ -1,0 +1,52 @@
+import ./night { GuideStar, SensorLayout, Telescope }
+import ./samples { height_at, plain_slopes, small_night }
+
+test "slopes are averaged over each lenslet and over the exposure" {
+  sensor = Sensor.new(small_night())
+  waves = [
+    Wave { height: 100.0, kx: 3.0, ky: -1.0, phase: 0.3, rate: 150.0 },
+    Wave { height: 40.0, kx: 0.0, ky: 9.0, phase: 2.0, rate: 0.0 },
+  ]
+  moments = List.filled_by(50, i => 0.1 + (F64(i) - 24.5) / 50.0 * 0.01)
+  plain =
+    plain_slopes(sensor.lenslets, (x, y) => moments.sum(t => height_at(waves, x, y, t)) / 50.0)
+  slopes = sensor.view(waves, 0.01).slopes(0.1)
+  expect slopes.size == 24
+  for i, slope in slopes { expect slope.is_near(plain[i], 0.05) }
+}
+
+test "five magnitudes are a hundred times fewer photons" {
+  (magnitude, photons) = each((10.0, 75.0), (15.0, 0.75))
+  sensor = Sensor.new(Night { ..small_night(), guide_star: GuideStar { magnitude } })
+  expect sensor.photons(0.001).is_near(photons, 1e-9)
+}
+
+test "the noise is that of a spot that's built photon by photon" {
+  // A spot of 0.8" seeing through a 0.5 m lenslet is 0.805" wide, which is a rise of 1951 nm.
+  var rng = random.new(1)
+  centroids = List.filled_by(4000, _ => List.filled_by(25, _ => rng.normal()).sum() / 25.0)
+  expected = 1951.0 / 2.3548 * pupil.variance(centroids).sqrt()
+  sensor = Sensor.new(Night { ..small_night(), sensor: SensorLayout { lenslets_across: 4 } })
+  expect (sensor.slope_error(25.0) / expected).is_near(1.0, 0.04)
+}
+
+test "read noise outweighs photon noise only when photons are few" {
+  sensor = Sensor.new(small_night())
+  expect (sensor.slope_error(1e6) / sensor.slope_error(4e6)).is_near(2.0, 0.01)
+  expect (sensor.slope_error(0.01) / sensor.slope_error(0.04)).is_near(4.0, 0.01)
+}
+
+test "each slope is drawn with the error for its own lenslet's light" {
+  sensor = Sensor.new(small_night())
+  var rng = random.new(1)
+  frames = List.filled_by(3000, _ => sensor.noise(0.001, edit rng))
+  for i, cell in sensor.lenslets.cells + sensor.lenslets.cells {
+    drawn = pupil.variance(frames.map(frame => frame[i])).sqrt()
+    expect (drawn / sensor.slope_error(cell.lit * 29.86)).is_near(1.0, 0.05)
+  }
+}
+
+test "a ring that half lights no lenslet is refused" {
+  telescope = Telescope { diameter_m: 2.0, obstruction_m: 1.8 }
+  expect Sensor.new(Night { ..small_night(), telescope }) fails NoLenslets {}
+}
