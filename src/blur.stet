@@ -1,0 +1,58 @@
+// The blur that a loop leaves, divided among its causes.
+import math { tau }
+
+// The mean square of the wavefront's error, in nm². Whole numbers make the parts add up exactly.
+pub type Variance = Int where 0 <= it <= 1_000_000_000_000_000
+
+pub fn round_variance(square_nm: F64) -> Variance {
+  square_nm.round().to_int(0, 1_000_000_000_000_000) else panic("the night's ranges limit the blur")
+}
+
+pub data Blur { lag: Variance, noise: Variance, detail: Variance }
+
+pub fn Blur.total(self) -> Int {
+  claim result == @lag + @noise + @detail
+
+  @lag + @noise + @detail
+}
+
+// Divides a loop's blur. `quiet` is what it would leave without noise, and `instant` is what the
+// same mirror and sensor would leave with neither noise nor lag.
+//
+// A slow loop can average away false slopes that an instant one would follow, so `quiet` may be the
+// smaller. Lag then costs nothing.
+pub fn Blur.divide(quiet: Variance, noise: Variance, instant: Variance) -> Blur {
+  claim result.total() == quiet + noise and result.noise == noise
+  claim result.lag == max(quiet - instant, 0)
+
+  detail = min(instant, quiet)
+  Blur { lag: quiet - detail, noise, detail }
+}
+
+// Returns the shares of lag, noise and detail, in whole percents that add up to 100.
+pub fn Blur.percents(self) -> (Int, Int, Int)? {
+  claim (result is none) == (@total() == 0)
+  claim if result is some((lag, noise, detail)) {
+    lag + noise + detail == 100
+      and is_share(lag, @lag, @total())
+      and is_share(noise, @noise, @total())
+      and is_share(detail, @detail, @total())
+  }
+
+  // Round the boundaries between the parts, and not the parts themselves.
+  total = @total()
+  if total == 0 { return none }
+  after_lag = (100 * @lag + total / 2) / total
+  after_noise = (100 * (@lag + @noise) + total / 2) / total
+  (after_lag, after_noise - after_lag, 100 - after_noise)
+}
+
+// Whether `percent` is less than one point from the exact share.
+spec fn is_share(percent: Int, part: Int, total: Int) -> Bool {
+  (percent - 1) * total < 100 * part < (percent + 1) * total
+}
+
+// Returns the star's peak brightness as a share of a perfect image's, by Maréchal's approximation.
+pub fn strehl_ratio(variance: Int, wavelength_nm: F64) -> F64 {
+  (-F64(variance) * (tau / wavelength_nm).powi(2)).exp()
+}

@@ -1,0 +1,15 @@
+test "lag is what the loop leaves beyond an instant one, if anything" {
+  expect Blur.divide(quiet: 50, noise: 7, instant: 30) == Blur { lag: 20, noise: 7, detail: 30 }
+  expect Blur.divide(quiet: 28, noise: 7, instant: 30) == Blur { lag: 0, noise: 7, detail: 28 }
+}
+
+test "equal thirds still add up to 100, and no blur has no shares" {
+  expect Blur { lag: 1, noise: 1, detail: 1 }.percents() == (33, 34, 33)
+  expect Blur { lag: 0, noise: 9, detail: 0 }.percents() == (0, 100, 0)
+  expect Blur { lag: 0, noise: 0, detail: 0 }.percents() is none
+}
+
+test "an error of a fourteenth of a wave is the classic Strehl ratio of 0.82" {
+  expect strehl_ratio(100 * 100, 1400.0).is_near(0.82, 0.005)
+  expect strehl_ratio(0, 1400.0) == 1.0
+}
