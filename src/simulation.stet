@@ -1,0 +1,185 @@
+// Runs the loop against the night's air, and measures the blur that it leaves.
+//
+// Every setting meets the same air, and is judged on snapshots at the same instants, so that a
+// difference between two settings isn't luck.
+import parallel
+import random
+import ./air { Field, Wave }
+import ./blur { Blur, Variance, round_variance }
+import ./mirror { Mirror }
+import ./night { Night, Speed }
+import ./pupil { Grid, variance }
+import ./reconstructor { Reconstructor }
+import ./sensor { Sensor, View }
+import ./servo { Servo }
+import ./sheet { Face, Sheet }
+import ./stability { Delay, Gain }
+
+pub data Run { seed: Int, seconds: Seconds, snapshot_count: SnapshotCount = 256 }
+
+pub type Seconds = F64 where 0.1 <= it <= 3600.0
+pub type SnapshotCount = Int where 1 <= it <= 256
+
+// The mirror starts flat, so this much of a run passes before the first snapshot.
+const settling_share = 0.25
+
+// Blur is measured at this many points across the opening for each gap between actuators, or more.
+const points_per_gap = 4
+const fewest_points = 32
+
+// Frames are read this many at a time, so that memory doesn't grow with the length of a run.
+const batch_size = 256
+
+// One setting of the loop, and how it did.
+pub data Trial { speed: Speed, gain: Gain, blur: Blur }
+
+// The blur without a loop, to compare trials with.
+pub data Baselines {
+  flat: Variance,       // with the mirror left flat
+  instant: Variance,    // if the mirror followed the sensor with no lag and no noise
+  unlimited: Variance,  // if it also had no dead actuators and no end to its travel
+}
+
+// The air's wavefront at one instant.
+data Snapshot { seconds: F64, heights: List<F64> }
+
+// All that the trials share.
+pub type Rig {
+  seed: Int,
+  waves: List<Wave>,
+  snapshots: List<Snapshot>,  // in order of time
+  pub readonly sensor: Sensor,
+  reconstructor: Reconstructor,
+  face: Face,
+  flat_mirror: Mirror,
+  delay: Delay,
+}
+
+// The seed's first stream of random numbers makes the air and the snapshots' times. Each frame's
+// noise then has its own, so the result doesn't depend on how cores share the work.
+fn air_stream(seed: Int) -> random.Rng { random.stream(seed, 0) }
+fn noise_stream(seed: Int, frame: Int) -> random.Rng { random.stream(seed, 1 + frame) }
+
+// Picks one instant in each equal part of the run. Evenly spaced ones could all fall at the same
+// point in a frame, and would miss how far the air moves while the mirror holds still.
+fn snapshot_times(run: Run, edit rng: random.Rng) -> List<F64> {
+  List.filled_by(run.snapshot_count, i => {
+    progress = (F64(i) + rng.float()) / F64(run.snapshot_count)
+    run.seconds * (settling_share + (1.0 - settling_share) * progress)
+  })
+}
+
+pub fn Rig.new(night: Night, run: Run) -> Rig {
+  sensor = Sensor.new(night)
+  sheet = Sheet { width: night.telescope.diameter_m, across: night.mirror.actuators_across }
+  grid = Grid.new(night.telescope, max(points_per_gap * (sheet.across - 1), fewest_points))
+  var rng = air_stream(run.seed)
+  waves = air.turbulence(night.atmosphere, edit rng)
+  field = Field.new(waves, grid)
+  times = snapshot_times(run, edit rng)
+  Rig {
+    seed: run.seed,
+    waves,
+    snapshots: parallel.map(times, seconds => Snapshot { seconds, heights: field.at(seconds) }),
+    sensor,
+    reconstructor: Reconstructor.new(sheet, sensor.lenslets),
+    face: Face.new(sheet, grid),
+    flat_mirror: Mirror.flat(night.mirror.travel_um, night.mirror.dead_map()),
+    delay: night.control.delay_frames,
+  }
+}
+
+fn combine(a: [F64], b: [F64], f: fn(F64, F64) -> F64) -> List<F64> {
+  require a.size == b.size
+
+  List.filled_by(a.size, i => f(a[i], b[i]))
+}
+
+// Returns the blur in a snapshot with the actuators at these positions.
+fn Rig.blur_left(self, snapshot: Snapshot, positions: [F64]) -> F64 {
+  variance(combine(snapshot.heights, @face.wavefront(positions), (air, mirror) => air - mirror))
+}
+
+fn Rig.average(self, sum: F64) -> Variance { round_variance(sum / F64(@snapshots.size)) }
+
+pub fn Rig.baselines(self) -> Baselines {
+  view = @sensor.view(@waves, 0.0)
+  blurs = parallel.map(@snapshots, snapshot => {
+    wanted = @reconstructor.positions(view.slopes(snapshot.seconds))
+    var mirror = copy @flat_mirror
+    mirror.correct(1.0, wanted)
+    (@blur_left(snapshot, mirror.positions), @blur_left(snapshot, wanted))
+  })
+
+  Baselines {
+    flat: @average(@snapshots.sum(snapshot => variance(snapshot.heights))),
+    instant: @average(blurs.sum(((instant, _)) => instant)),
+    unlimited: @average(blurs.sum(((_, unlimited)) => unlimited)),
+  }
+}
+
+// What the sensor reads during one frame, as actuator positions, with its noise added and
+// subtracted.
+data Frame { number: Int, plus: List<F64>, minus: List<F64> }
+
+fn Rig.read_frame(self, view: View, speed: Speed, number: Int) -> Frame {
+  var rng = noise_stream(@seed, number)
+  signal = @reconstructor.positions(view.slopes((F64(number) + 0.5) / F64(speed)))
+  noise = @reconstructor.positions(@sensor.noise(1.0 / F64(speed), edit rng))
+  Frame {
+    number,
+    plus: combine(signal, noise, (s, n) => s + n),
+    minus: combine(signal, noise, (s, n) => s - n),
+  }
+}
+
+fn Snapshot.frame(self, speed: Speed) -> Int {
+  (@seconds * F64(speed)).floor().to_int() else panic("a run's length is limited")
+}
+
+// Two loops with the same setting and opposite noise. The shape halfway between their mirrors is
+// free of noise, and half their difference is noise alone. By the parallelogram law, the blurs of
+// those two shapes add up to the loops' mean blur, even while actuators are at the end of their
+// travel.
+type Twins {
+  plus: Servo,
+  minus: Servo,
+  judged: Size = 0,  // how many snapshots are in the sums
+  quiet_sum: F64 = 0.0,
+  noise_sum: F64 = 0.0,
+}
+
+fn Twins.run_frame(edit self, rig: Rig, speed: Speed, frame: Frame) {
+  @plus.run_frame(frame.plus)
+  @minus.run_frame(frame.minus)
+  while rig.snapshots.get(@judged) is some(snapshot) and snapshot.frame(speed) == frame.number {
+    middle = combine(@plus.mirror.positions, @minus.mirror.positions, (p, m) => (p + m) / 2.0)
+    jitter = combine(@plus.mirror.positions, @minus.mirror.positions, (p, m) => (p - m) / 2.0)
+    @quiet_sum += rig.blur_left(snapshot, middle)
+    @noise_sum += variance(rig.face.wavefront(jitter))
+    @judged += 1
+  }
+}
+
+// Runs the loop at one speed with each of the gains.
+pub fn Rig.try_speed(self, speed: Speed, gains: [Gain], baselines: Baselines) -> List<Trial> {
+  view = @sensor.view(@waves, 1.0 / F64(speed))
+  frame_count = @snapshots[@snapshots.size - 1].frame(speed) + 1
+  var loops = gains.map(gain => {
+    servo = Servo.new(@flat_mirror, gain, @delay)
+    Twins { plus: servo, minus: servo }
+  })
+
+  for first in 0..frame_count by batch_size {
+    count = min(batch_size, frame_count - first)
+    frames = parallel.filled_by(count, i => @read_frame(view, speed, first + i))
+    loops.parallel_each((_, edit twins) => {
+      for frame in frames { twins.run_frame(self, speed, frame) }
+    })
+  }
+
+  loops.map(twins => {
+    (quiet, noise) = (@average(twins.quiet_sum), @average(twins.noise_sum))
+    Trial { speed, gain: twins.plus.gain, blur: Blur.divide(quiet, noise, baselines.instant) }
+  })
+}
