@@ -1,5 +1,5 @@
-import math { tau }
-import ./samples { small_json, small_night }
+import ./night { Actuator, Control, MirrorLayout }
+import ./samples { height_at, plain_slopes, small_json, small_night }
 
 const short_run = Run { seed: 1, seconds: 0.4, snapshot_count: 24 }
 
@@ -65,4 +65,126 @@ test "the loop passes as much noise as control theory says" {
     share = trial.gain * (1.0 + trial.gain) / ((1.0 - trial.gain) * (2.0 + trial.gain))
     expect (F64(trial.blur.noise) / (share * one_frame.sum() / 1000.0)).is_near(1.0, 0.1)
   }
+}
+
+// A plain model of one loop on the small night. It has its own mirror, delay and measure of blur,
+// and shares the air, the sensor and the reconstructor with the program.
+
+fn bump(gaps: F64) -> F64 {
+  (max(2.0 - gaps.abs(), 0.0).powi(3) - 4.0 * max(1.0 - gaps.abs(), 0.0).powi(3)) / 6.0
+}
+
+// Interpolates five values that are half a meter apart, with one more in line at each end.
+fn spline(value: fn(Int) -> F64, x: F64) -> F64 {
+  var sum = 0.0
+  for i in -1..=5 {
+    weight = bump((x + 1.0) / 0.5 - F64(i))
+    if weight == 0.0 { continue }
+    sum += weight * match i {
+      -1 => 2.0 * value(0) - value(1)
+      5 => 2.0 * value(4) - value(3)
+      else => value(i)
+    }
+  }
+
+  sum
+}
+
+fn mirror_height(positions: [F64], x: F64, y: F64) -> F64 {
+  2000.0 * spline(row => spline(column => positions[5 * row + column], x), y)
+}
+
+// A `pseudo_open` loop takes the mirror's known shape from the air's, as the program does. A
+// `classic` one reconstructs the slopes of the light that comes off the bent mirror.
+type Controller = pseudo_open | classic
+
+// Returns the actuators' positions during each frame.
+fn plain_loop(
+  night: Night,
+  rig: Rig,
+  trial: Trial,
+  controller: Controller,
+  noise_sign: F64,
+) -> List<List<F64>> {
+  exposure = 1.0 / F64(trial.speed)
+  view = rig.sensor.view(rig.waves, exposure)
+  var positions = List.filled(25, 0.0), shapes = List<List<F64>>(), errors = List<List<F64>>()
+  while F64(shapes.size) * exposure < short_run.seconds {
+    frame = shapes.size
+    if errors.get(frame - night.control.delay_frames) is some(error) {
+      for i in 0..25 {
+        if night.mirror.dead.has(Actuator { row: i / 5 + 1, column: i % 5 + 1 }) { continue }
+        travel = night.mirror.travel_um
+        positions[i] = max(-travel, min(travel, positions[i] + trial.gain * error[i]))
+      }
+    }
+
+    shapes.push(positions)
+    var rng = noise_stream(short_run.seed, frame)
+    var slopes = view.slopes((F64(frame) + 0.5) * exposure)
+    for i, noise in rig.sensor.noise(exposure, edit rng) { slopes[i] += noise_sign * noise }
+    errors.push(match controller {
+      :pseudo_open => combine(rig.reconstructor.positions(slopes), positions, (a, b) => a - b)
+      :classic => {
+        own = plain_slopes(rig.sensor.lenslets, (x, y) => mirror_height(positions, x, y))
+        rig.reconstructor.positions(combine(slopes, own, (a, b) => a - b))
+      }
+    })
+  }
+
+  shapes
+}
+
+// Returns the mean blur of the plain loop, run once with each sign of the noise.
+fn plain_blur(night: Night, rig: Rig, trial: Trial, controller: Controller) -> F64 {
+  grid = Grid.new(night.telescope, 32)
+  runs = [1.0, -1.0].map(sign => plain_loop(night, rig, trial, controller, sign))
+  var sum = 0.0
+  for snapshot in rig.snapshots {
+    for shapes in runs {
+      frame = (snapshot.seconds * F64(trial.speed)).floor().to_int() else panic("it's a short run")
+      left = List.filled_by(grid.cells.size, i => {
+        (x, y) = (grid.centers[grid.cells[i].column], grid.centers[grid.cells[i].row])
+        snapshot.heights[i] - mirror_height(shapes[frame], x, y)
+      })
+
+      sum += left.sum(h => h * h) / F64(left.size) - (left.sum() / F64(left.size)).powi(2)
+    }
+  }
+
+  sum / F64(2 * rig.snapshots.size)
+}
+
+test "a snapshot holds the air at its own time" {
+  rig = Rig.new(small_night(), short_run)
+  grid = Grid.new(small_night().telescope, 32)
+  (x, y) = (grid.centers[grid.cells[0].column], grid.centers[grid.cells[0].row])
+  for snapshot in rig.snapshots {
+    expect 0.1 <= snapshot.seconds < 0.4
+    expect snapshot.heights[0].is_near(height_at(rig.waves, x, y, snapshot.seconds), 1e-6)
+  }
+}
+
+test "the three parts add up to a plain loop's blur, whatever the delay and the mirror's limits" {
+  // The slowest speed has several snapshots in a frame, and the fastest has several batches.
+  (speed, delay_frames) = each((30, 1), (300, 2), (1500, 4))
+  (travel_um, dead) =
+    each((5.0, Actuator { row: 1, column: 1 }), (0.25, Actuator { row: 2, column: 4 }))
+  tonight = Night {
+    ..small_night(),
+    mirror: MirrorLayout { actuators_across: 5, travel_um, dead: [dead] },
+    control: Control { delay_frames, speeds_hz: [speed] },
+  }
+
+  rig = Rig.new(tonight, short_run)
+  for trial in rig.try_speed(speed, [0.05, 0.3], rig.baselines()) {
+    expect F64(trial.blur.total()).is_near(plain_blur(tonight, rig, trial, :pseudo_open), 1.0)
+  }
+}
+
+test "a classic integrator, which measures the light off the mirror, leaves about the same blur" {
+  rig = Rig.new(small_night(), short_run)
+  trial = rig.try_speed(250, [each(0.2, 0.6)], rig.baselines())[0]
+  classic = plain_blur(small_night(), rig, trial, :classic)
+  expect (F64(trial.blur.total()) / classic).is_near(1.0, 0.05)
 }
