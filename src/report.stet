@@ -1,0 +1,114 @@
+// Words the advice for the operator.
+import unicode
+import ./advice { Advice }
+import ./air
+import ./blur { strehl_ratio }
+import ./night { Night }
+import ./simulation { Run, Trial }
+import ./stability { highest_gain, runaway_gain }
+
+// With `lists_all`, the table has every trial, and not just the best at each speed.
+pub fn text(night: Night, run: Run, advice: Advice, lists_all: Bool) -> Text {
+  var sections = List<Text>()
+  if advice.recommended is some(best) {
+    sections.push("Run the loop at {best.speed} Hz with a gain of {best.gain}.\n")
+    sections.push(budget(night, advice, best))
+  } else {
+    sections.push("No recommendation: {refusal(advice)}.\n")
+  }
+
+  if not advice.trials.is_empty() { sections.push(trial_table(night, advice, lists_all)) }
+  sections.push(remarks(night, advice).map(remark => "{remark}\n").join(""))
+  sections.push(conditions(night, run, advice))
+  sections.join("\n")
+}
+
+fn refusal(advice: Advice) -> Text {
+  if advice.trials.is_empty() { return "no gain passes the delay stability check" }
+  "no setting does better than a flat mirror, which leaves {rms(advice.baselines.flat)} nm rms"
+}
+
+// Returns a variance as the root mean square, in whole nanometers.
+fn rms(variance: Int) -> Text { F64(variance).sqrt().to_fixed(0) }
+
+fn strehl(night: Night, trial: Trial) -> Text {
+  strehl_ratio(trial.blur.total(), night.telescope.science_wavelength_nm).to_fixed(2)
+}
+
+fn budget(night: Night, advice: Advice, best: Trial) -> Text {
+  blur = best.blur
+  summary = "That leaves {rms(blur.total())} nm rms of the air's {rms(advice.baselines.flat)} nm, "
+    + "for a Strehl ratio of {strehl(night, best)} at {night.telescope.science_wavelength_nm} nm.\n"
+  (lag, noise, detail) = blur.percents() else return summary
+  rows = [
+    budget_row("lag", blur.lag, lag),
+    budget_row("noise", blur.noise, noise),
+    budget_row("mirror detail", blur.detail, detail),
+  ]
+  summary + unicode.format_table(rows, [:left, :right, :right, :left])
+}
+
+fn budget_row(cause: Str, variance: Int, percent: Int) -> List<Text> {
+  ["  {cause}", "{rms(variance)} nm", "{percent}%", "#".repeat(percent.ceil_div(2))]
+}
+
+fn trial_table(night: Night, advice: Advice, lists_all: Bool) -> Text {
+  shown = if lists_all {
+    copy advice.trials
+  } else {
+    advice.trials
+      .chunks_by(trial => trial.speed)
+      .map(
+        trials => copy trials.min_by(trial => trial.blur.total()) else panic("a chunk has items")
+      )
+  }
+
+  var rows: List<List<Text>> = [
+    ["Hz", "photons", "gain", "blur", "lag", "noise", "detail", "Strehl"],
+  ]
+  for trial in shown {
+    var row: List<Text> = [
+      "{trial.speed}",
+      (advice.photon_rate / F64(trial.speed)).to_fixed(1),
+      "{trial.gain}",
+      rms(trial.blur.total()),
+      rms(trial.blur.lag),
+      rms(trial.blur.noise),
+      rms(trial.blur.detail),
+      strehl(night, trial),
+    ]
+    if advice.recommended == trial { row.push("<- best") }
+    rows.push(row)
+  }
+
+  title = if lists_all { "Every stable setting" } else { "The best gain at each speed" }
+  "{title} (photons for each lenslet and frame, blur in nm rms):\n"
+    + unicode.format_table(rows, List.filled(rows[0].size, unicode.Align.right))
+}
+
+fn remarks(night: Night, advice: Advice) -> List<Text> {
+  delay = night.control.delay_frames
+  var lines: List<Text> = [
+    "With a delay of {delay.with_noun("frame", "frames")}, the loop runs away at a gain of "
+      + "{runaway_gain(delay).round_to(3)}, and gains up to {highest_gain(delay)} pass the check.",
+  ]
+  if not advice.unstable_gains.is_empty() {
+    gains = advice.unstable_gains.map(gain => "{gain}").join(", ")
+    lines.push("Gains that fail it weren't tried: {gains}.")
+  }
+
+  (instant, unlimited) = (advice.baselines.instant, advice.baselines.unlimited)
+  if instant > unlimited and rms(instant) != rms(unlimited) {
+    lines.push(
+      "Dead actuators or limited travel raise the mirror's detail from {rms(unlimited)} to {rms(instant)} nm."
+    )
+  }
+
+  lines
+}
+
+fn conditions(night: Night, run: Run, advice: Advice) -> Text {
+  r0_cm = 100.0 * air.fried_parameter(night.atmosphere)
+  "Simulated {run.seconds} s with seed {run.seed}: r0 is {r0_cm.to_fixed(1)} cm, and the sensor has "
+    + "{advice.lenslet_count.with_noun("lit lenslet", "lit lenslets")}.\n"
+}

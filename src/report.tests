@@ -1,0 +1,61 @@
+import ./blur { Blur }
+import ./samples { small_night }
+import ./simulation { Baselines }
+
+const run = Run { seed: 7, seconds: 1.5 }
+
+fn sample_advice() -> Advice {
+  best = Trial { speed: 500, gain: 0.2, blur: Blur { lag: 900, noise: 1600, detail: 14_400 } }
+  Advice {
+    recommended: best,
+    trials: [
+      Trial { speed: 200, gain: 0.2, blur: Blur { lag: 25_600, noise: 0, detail: 14_400 } },
+      Trial { speed: 200, gain: 0.5, blur: Blur { lag: 6400, noise: 1700, detail: 14_400 } },
+      best,
+      Trial { speed: 500, gain: 0.5, blur: Blur { lag: 100, noise: 5100, detail: 14_400 } },
+    ],
+    unstable_gains: [0.9, 1.0],
+    baselines: Baselines { flat: 640_000, instant: 14_400, unlimited: 10_000 },
+    lenslet_count: 12,
+    photon_rate: 30_000.0,
+  }
+}
+
+test "a recommendation comes with its budget and the best gain at each speed" {
+  expect text(small_night(), run, sample_advice(), lists_all: false) == """
+    Run the loop at 500 Hz with a gain of 0.2.
+
+    That leaves 130 nm rms of the air's 800 nm, for a Strehl ratio of 0.87 at 2200 nm.
+      lag             30 nm   5%  ###
+      noise           40 nm  10%  #####
+      mirror detail  120 nm  85%  ###########################################
+
+    The best gain at each speed (photons for each lenslet and frame, blur in nm rms):
+     Hz  photons  gain  blur  lag  noise  detail  Strehl
+    200    150.0   0.5   150   80     41     120    0.83
+    500     60.0   0.2   130   30     40     120    0.87  <- best
+
+    With a delay of 2 frames, the loop runs away at a gain of 1, and gains up to 0.8 pass the check.
+    Gains that fail it weren't tried: 0.9, 1.
+    Dead actuators or limited travel raise the mirror's detail from 100 to 120 nm.
+
+    Simulated 1.5 s with seed 7: r0 is 12.6 cm, and the sensor has 12 lit lenslets.
+
+    """
+}
+
+test "the full table has every trial" {
+  report = text(small_night(), run, sample_advice(), lists_all: true)
+  expect report.lines().count(line => line.starts_with("200 ") or line.starts_with("500 ")) == 4
+  expect report.count("<- best") == 1
+}
+
+test "without a recommendation, it says why and marks nothing as best" {
+  useless = Advice { ..sample_advice(), recommended: none }
+  report = text(small_night(), run, useless, lists_all: false)
+  expect report.lines()[0]
+    == "No recommendation: no setting does better than a flat mirror, which leaves 800 nm rms."
+  expect not report.contains("<- best")
+  expect text(small_night(), run, Advice { ..useless, trials: [] }, lists_all: false).lines()[0]
+    == "No recommendation: no gain passes the delay stability check."
+}
