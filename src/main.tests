@@ -1,0 +1,48 @@
+// These tests run the real main on a simulated machine.
+import server/scenarios { CommandResult, run_command }
+import ./samples { small_json }
+
+fn with_tool(scene: fn()) {
+  scenarios.run(main, autostart: false, files: [("night.json", small_json)], scene)
+}
+
+// Runs the tool on the small night, after one change to its text.
+fn run_changed(before: Str, after: Str) -> CommandResult {
+  run_command("- --seconds 0.2", input: small_json.replace(before, after))
+}
+
+test "it prints the advice for the file, the seed and the length that it's given" with scenarios {
+  tonight = night.parse(small_json)
+  run = Run { seed: -3, seconds: 0.2 }
+  tuned = advice.advise(tonight, run)
+  with_tool(() => {
+    expect run_command("night.json --seed -3 --seconds 0.2")
+      == CommandResult { stdout: report.text(tonight, run, tuned, lists_all: false) }
+    expect run_command("- --seed -3 --seconds 0.2 --all", input: small_json)
+      == CommandResult { stdout: report.text(tonight, run, tuned, lists_all: true) }
+  })
+}
+
+test "it exits with 1 if it has nothing to recommend" with scenarios {
+  with_tool(() => {
+    result = run_changed("[0.2, 0.5]", "[0.81, 1]")
+    expect result.exit_code == 1
+    expect result.stdout.starts_with("No recommendation: no gain passes the delay stability check.")
+  })
+}
+
+fn refused(message: Str) -> CommandResult {
+  CommandResult { exit_code: 2, stderr: "mirrortune: {message}\n" }
+}
+
+test "it exits with 2 for a mistake in its input" with scenarios {
+  with_tool(() => {
+    expect run_command("missing.json") == refused(`"missing.json": no such file or folder`)
+    expect run_changed(`"delay_frames": 2`, `"delay_frames": 0`)
+      == refused(`-: "loop.delay_frames": must be 1 to 100`)
+    expect run_changed(`"obstruction_m": 0.4`, `"obstruction_m": 1.8`)
+      == refused("no lenslet is half lit: use more lenslets, or a smaller obstruction")
+    expect run_command("-", input: "").exit_code == 2
+    expect run_command("night.json --seconds 0").exit_code == 2
+  })
+}
