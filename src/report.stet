@@ -18,7 +18,8 @@ pub fn text(night: Night, run: Run, advice: Advice, lists_all: Bool) -> Text {
   }
 
   if not advice.trials.is_empty() { sections.push(trial_table(night, advice, lists_all)) }
-  sections.push(remarks(night, advice).map(remark => "{remark}\n").join(""))
+  lines = remarks(night, advice) + cautions(night, run, advice)
+  sections.push(lines.map(line => "{line}\n").join(""))
   sections.push(conditions(night, run, advice))
   sections.join("\n")
 }
@@ -105,6 +106,33 @@ fn remarks(night: Night, advice: Advice) -> List<Text> {
   }
 
   lines
+}
+
+// Says where a better setting than the recommended one may have been missed.
+fn cautions(night: Night, run: Run, advice: Advice) -> List<Text> {
+  best = advice.recommended else return []
+  (first, last) = (advice.trials[0], advice.trials[advice.trials.size - 1])
+  can_raise_gain =
+    advice.unstable_gains.is_empty() and last.gain < highest_gain(night.control.delay_frames)
+  var lines = List<Text>()
+  if first.speed == best.speed < last.speed { lines.push(at_edge("speed", "lowest", "lower")) }
+  if first.speed < best.speed == last.speed { lines.push(at_edge("speed", "highest", "higher")) }
+  if first.gain == best.gain < last.gain { lines.push(at_edge("gain", "lowest", "lower")) }
+  if first.gain < best.gain == last.gain and can_raise_gain {
+    lines.push(at_edge("gain", "highest", "higher"))
+  }
+
+  if not best.has_settled(run) {
+    lines.push(
+      "The run is too short for so slow a loop to settle, which adds lag. Raise --seconds."
+    )
+  }
+
+  lines
+}
+
+fn at_edge(setting: Str, end: Str, beyond: Str) -> Text {
+  "The best {setting} is the {end} that was tried, so a {beyond} one may do better."
 }
 
 fn conditions(night: Night, run: Run, advice: Advice) -> Text {

@@ -38,6 +38,8 @@ test "a recommendation comes with its budget and the best gain at each speed" {
     With a delay of 2 frames, the loop runs away at a gain of 1, and gains up to 0.8 pass the check.
     Gains that fail it weren't tried: 0.9, 1.
     Dead actuators or limited travel raise the mirror's detail from 100 to 120 nm.
+    The best speed is the highest that was tried, so a higher one may do better.
+    The best gain is the lowest that was tried, so a lower one may do better.
 
     Simulated 1.5 s with seed 7: r0 is 12.6 cm, and the sensor has 12 lit lenslets.
 
@@ -58,4 +60,20 @@ test "without a recommendation, it says why and marks nothing as best" {
   expect not report.contains("<- best")
   expect text(small_night(), run, Advice { ..useless, trials: [] }, lists_all: false).lines()[0]
     == "No recommendation: no gain passes the delay stability check."
+}
+
+test "a higher gain is suggested only if the stability check leaves room for one" {
+  sample = sample_advice()
+  advice = Advice { ..sample, recommended: sample.trials[1] }
+  slower = "The best speed is the lowest that was tried, so a lower one may do better."
+  expect cautions(small_night(), run, advice) == [slower]
+  expect cautions(small_night(), run, Advice { ..advice, unstable_gains: [] })
+    == [slower, "The best gain is the highest that was tried, so a higher one may do better."]
+}
+
+test "a setting that's tried alone gets no caution, unless the run is too short for it" {
+  advice = Advice { ..sample_advice(), trials: [sample_advice().trials[2]] }
+  expect cautions(small_night(), run, advice) == []
+  expect cautions(small_night(), Run { ..run, seconds: 0.3 }, advice)
+    == ["The run is too short for so slow a loop to settle, which adds lag. Raise --seconds."]
 }

@@ -33,6 +33,12 @@ const batch_size = 256
 // One setting of the loop, and how it did.
 pub data Trial { speed: Speed, gain: Gain, blur: Blur }
 
+// Whether the loop has forgotten its flat start by the first snapshot. That error shrinks by about
+// `gain` in each frame, and eight e-foldings leave less than a thousandth of it.
+pub fn Trial.has_settled(self, run: Run) -> Bool {
+  @gain * F64(@speed) * settling_share * run.seconds >= 8.0
+}
+
 // The blur without a loop, to compare trials with.
 pub data Baselines {
   flat: Variance,       // with the mirror left flat
