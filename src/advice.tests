@@ -1,5 +1,5 @@
 import ./blur { Blur }
-import ./night { Control, GuideStar, MirrorLayout }
+import ./night { Atmosphere, Control, GuideStar, Layer, MirrorLayout, SensorLayout, Telescope }
 import ./samples { small_json, small_night }
 
 const short_run = Run { seed: 1, seconds: 0.5, snapshot_count: 32 }
@@ -67,4 +67,53 @@ test "a seed gives the same advice again, and a trial doesn't depend on what els
   expect advise(small_night(), Run { ..short_run, seed: 2 }) != advice
   control = Control { delay_frames: 2, speeds_hz: [500], gains: [0.5] }
   expect advise(Night { ..small_night(), control }, short_run).trials == [advice.trials[3]]
+}
+
+// Ends of the ranges that the night's file allows. Only the grids and the speed are kept small.
+type End = low | high
+
+fn End.of(self, low: F64, high: F64) -> F64 {
+  if self is :low { low } else { high }
+}
+
+type FewLenslets = Int where 1 <= it <= 6
+type FewActuators = Int where 2 <= it <= 6
+
+test "any mix of extremes gives advice that's safe, or none" (
+  ends: [End; 9],
+  lenslets_across: FewLenslets,
+  actuators_across: FewActuators,
+  delay_frames: Delay,
+  seed: Int,
+) {
+  layer = Layer {
+    weight: ends[0].of(1e-300, 1e9),
+    wind_m_s: ends[1].of(0.0, 500.0),
+    toward_deg: 45.0,
+  }
+
+  tonight = Night {
+    telescope: Telescope { diameter_m: ends[2].of(0.1, 100.0) },
+    atmosphere: Atmosphere {
+      seeing_arcsec: ends[3].of(0.01, 20.0),
+      outer_scale_m: ends[4].of(1.0, 1000.0),
+      layers: [layer],
+    },
+    guide_star: GuideStar { magnitude: ends[5].of(-5.0, 30.0) },
+    sensor: SensorLayout {
+      lenslets_across,
+      throughput: ends[6].of(0.0001, 1.0),
+      read_noise_e: ends[7].of(0.0, 1000.0),
+    },
+    mirror: MirrorLayout { actuators_across, travel_um: ends[8].of(0.001, 1000.0) },
+    control: Control { delay_frames, speeds_hz: [1, 1200], gains: [0.001, 0.5, 1.0, 100.0] },
+  }
+
+  advice = advise(tonight, Run { seed, seconds: 0.1, snapshot_count: 4 })
+
+  // At 1 Hz the run ends before any measurement is old enough to use.
+  expect advice.trials[0].blur.total() == advice.baselines.flat
+  if advice.recommended is some(best) {
+    expect best.speed == 1200 and best.gain < stability.runaway_gain(delay_frames)
+  }
 }
