@@ -19,7 +19,8 @@ pub type Servo {
   }
 
 pub fn Servo.new(take mirror: Mirror, gain: Gain, delay: Delay) -> Servo {
-  claim result.measured.size == 0
+  claim result.measured.size == 0 and identical(result.mirror, old mirror)
+  claim result.gain == gain and result.delay == delay
 
   Servo { mirror, gain, delay, waiting: [], measured: proof_only([]) }
 }

@@ -76,6 +76,13 @@ fn snapshot_times(run: Run, edit rng: random.Rng) -> List<F64> {
 }
 
 pub fn Rig.new(night: Night, run: Run) -> Rig {
+  // The loops get the delay, the travel and the dead actuators that the operator stated.
+  claim if succeeds {
+    result.delay == night.control.delay_frames
+      and result.flat_mirror.travel == night.mirror.travel_um
+      and result.flat_mirror.is_dead == night.mirror.dead_map()
+  }
+
   sensor = Sensor.new(night)
   sheet = Sheet { width: night.telescope.diameter_m, across: night.mirror.actuators_across }
   grid = Grid.new(night.telescope, max(points_per_gap * (sheet.across - 1), fewest_points))
