@@ -19,3 +19,20 @@
    mirror flat.
 6. Lag, noise and detail add up to the blur that's left, and none is negative.
 7. The same file and seed give the same answer.
+
+## Other rules
+- Speeds and gains may be in any order, and one that's repeated is tried once. A tie goes to the
+  lower speed, and then the lower gain.
+- A gain that fails the stability check isn't simulated.
+- The mirror starts flat. The first quarter of a run lets the loop settle, and blur is the mean of
+  256 snapshots from the rest. Every setting meets the same air.
+- The report says if the best setting is at an end of those that were tried, or is too slow to
+  settle in the run.
+- A dead actuator is stuck at flat. Its neighbors aren't driven harder to make up for it, or for one
+  that's at the end of its travel.
+- The one mirror corrects tilt too, out of the same travel.
+- If a loop leaves less blur, apart from noise, than an instant one would, its lag is 0 and its detail
+  is that smaller blur. That happens when it averages away a coarse sensor's false slopes.
+- An unknown name in the file is refused, and so is a number outside the wide ranges in
+  src/night.stet, src/mirror.stet and src/stability.stet. So is an opening that half lights no
+  lenslet.

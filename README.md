@@ -1,4 +1,92 @@
 # mirrortune
 
 Recommends a loop speed and gain for a telescope's adaptive optics, for tonight's wind and guide
-star.
+star. It blows seeded layers of turbulence past the telescope, measures their slopes with photon
+noise, and bends the mirror in a delayed feedback loop, once for each setting. Then it divides the
+blur that's left among lag, noise and the mirror's limited detail.
+
+    stet build -o tmp/mirrortune
+    tmp/mirrortune examples/paranal.json
+
+That prints:
+
+    Run the loop at 1000 Hz with a gain of 0.2.
+
+    That leaves 182 nm rms of the air's 925 nm, for a Strehl ratio of 0.76 at 2200 nm.
+      lag             71 nm  15%  ########
+      noise           93 nm  26%  #############
+      mirror detail  140 nm  59%  ##############################
+
+    The best gain at each speed (photons for each lenslet and frame, blur in nm rms):
+      Hz  photons  gain  blur  lag  noise  detail  Strehl
+     100    118.9   0.6   336  299     62     140    0.40
+     250     47.5   0.5   207  128     84     140    0.70
+     500     23.8  0.35   186   84     89     140    0.75
+    1000     11.9   0.2   182   71     93     140    0.76  <- best
+    2000      5.9   0.1   187   69    103     140    0.75
+
+    With a delay of 2 frames, the loop runs away at a gain of 1, and gains up to 0.8 pass the check.
+    Gains that fail it weren't tried: 0.9, 1, 1.2, 1.4, 1.6.
+    Dead actuators or limited travel raise the mirror's detail from 137 to 140 nm.
+
+    Simulated 2 s with seed 1: r0 is 12.6 cm, and the sensor has 204 lit lenslets.
+
+`--seed N` chooses other air and noise, `--seconds N` simulates for longer than 2 s, and `--all`
+lists every setting. The file `-` is standard input. It exits with 0 if it recommends a setting, 1
+if none is both stable and better than a flat mirror, 2 for a mistake in the input, and 3 if it
+couldn't write its output.
+
+On four cores, the example takes half a second. With 40 lenslets across it takes 3 s, and with 128,
+the most allowed, about a minute and 700 MB.
+
+## The night's file
+Copy [examples/paranal.json](examples/paranal.json). A field without a default is required.
+
+| Section | Field | Default | Meaning |
+|-|-|-|-|
+| `telescope` | `diameter_m` | | |
+| | `obstruction_m` | 0 | The diameter of the central shadow |
+| | `science_wavelength_nm` | 2200 | Only for the Strehl ratio |
+| `atmosphere` | `seeing_arcsec` | | The turbulence's strength, at 500 nm along the line of sight |
+| | `outer_scale_m` | 25 | |
+| | `layers` | | Each has a relative `weight`, a `wind_m_s`, and the bearing that it blows `toward_deg` |
+| `guide_star` | `magnitude` | | In the R band |
+| `sensor` | `lenslets_across` | | A square Shack-Hartmann grid. Lenslets that are at least half lit are used |
+| | `throughput` | 0.3 | The share of the star's light that's detected |
+| | `read_noise_e` | 0 | Electrons for each pixel and frame |
+| `mirror` | `actuators_across` | | A square grid from rim to rim, which needn't match the sensor's |
+| | `travel_um` | | How far the surface can move to either side of flat |
+| | `dead` | none | Each has a `row` and a `column`, from 1 at the northwest corner |
+| `loop` | `delay_frames` | | From the frame that's measured to the first that it corrects, so at least 1 |
+| | `speeds_hz` | | The frame rates to try |
+| | `gains` | 0.01 to 1.6 | The gains to try |
+
+## Reading the blur
+The parts add up as squares, and the percents are shares of that sum.
+- **Mirror detail** is what this mirror and sensor would leave with no lag and no noise.
+- **Noise** is the mirror's jitter from photon and read noise.
+- **Lag** is the rest. It comes from the delay, the length of a frame and a gentle gain.
+
+The air is frozen von Kármán turbulence, the sensor is linear with Gaussian centroid noise, and the
+loop is a pseudo-open-loop integrator. There's no sky background, scintillation or vibration, and the
+target is the guide star itself. So expect a real telescope to do somewhat worse, above all with only
+a few photons for each lenslet and frame.
+
+## What's proved, and what's tested
+Proved, for every input:
+- A dead actuator stays flat, and no actuator goes beyond its travel.
+- The loop leaves the mirror alone until a measurement is as many frames old as its delay, and from
+  then on corrects it by just the measurement of that age.
+- A recommended gain passes the stability check for the stated delay. The setting beats a flat
+  mirror, and no stable setting that was tried beats it. There's a recommendation whenever a stable
+  setting that was tried beats a flat mirror.
+- Lag, noise and detail add up to the noise-free blur plus the noise, and their percents add up to
+  100. That none is negative is checked on every run.
+
+Only tested:
+- That the stability check's formula is right, by running a loop at every allowed delay.
+- That the simulation gives each loop the stated mirror, delay and frames, and measures its blur
+  rightly, against a plain model and a classic integrator.
+- The physics, against Kolmogorov's law and the textbook's fitting error and noise formulas. It
+  hasn't been compared with a real telescope.
+- Reading the file, trying every stable setting, the printed report, and that a seed repeats.
