@@ -95,8 +95,13 @@ pub fn parse(source: [u8]) -> Night { json.decode_strict<Night>(source, accepts_
 // Returns whether each actuator is dead, row by row.
 pub fn MirrorLayout.dead_map(self) -> List<Bool> {
   claim result.size == @actuators_across * @actuators_across
-  claim every actuator in @dead {
-    result[(actuator.row - 1) * @actuators_across + actuator.column - 1]
+
+  // The listed actuators are dead, and all the others are live.
+  claim every row in 1..=@actuators_across {
+    every column in 1..=@actuators_across {
+      result[(row - 1) * @actuators_across + column - 1]
+        == any actuator in @dead { actuator.row == row and actuator.column == column }
+    }
   }
 
   across = @actuators_across

@@ -28,6 +28,10 @@ test "dead actuators are counted from 1, row by row, and may be repeated" {
 test "a mistake is refused, with its place" {
   expect complaint(`"dead"`, `"daed"`)
     == `"mirror": line 9: daed isn't allowed here. Did you mean dead?`
+  expect complaint(`"dead": []`, `"dead": [{ "row": 2, "column": 2 }], "dead": []`)
+    == `"mirror.dead": appears twice`
+  expect complaint(`"dead": []`, `"dead": [{ "row": 1, "column": 6 }]`)
+    == `"mirror": a dead actuator's row and column can be at most actuators_across`
   expect complaint(`"dead": []`, `"dead": [{ "row": 6, "column": 1 }]`)
     == `"mirror": a dead actuator's row and column can be at most actuators_across`
   expect complaint(`"dead": []`, `"dead": [{ "row": 1, "column": 0 }]`)
