@@ -8,10 +8,14 @@ fn trial(speed: night.Speed, gain: Gain, lag: Variance) -> Trial {
   Trial { speed, gain, blur: Blur { lag, noise: 0, detail: 0 } }
 }
 
+fn with_wind(wind_m_s: Str) -> Night {
+  night.parse(small_json.replace(`"wind_m_s": 10`, "\"wind_m_s\": {wind_m_s}"))
+}
+
 // Returns the recommended speed and gain for a star and a wind, out of the usual gains.
 fn best_setting(magnitude: night.Magnitude, wind_m_s: Int) -> (Int, F64) {
   tonight = Night {
-    ..night.parse(small_json.replace(`"wind_m_s": 10`, "\"wind_m_s\": {wind_m_s}")),
+    ..with_wind("{wind_m_s}"),
     guide_star: GuideStar { magnitude },
     control: Control { delay_frames: 2, speeds_hz: [60, 125, 250, 500, 1000] },
   }
@@ -116,4 +120,9 @@ test "any mix of extremes gives advice that's safe, or none" (
   if advice.recommended is some(best) {
     expect best.speed == 1200 and best.gain < stability.runaway_gain(delay_frames)
   }
+}
+
+test "a wind that's too slow to tell from none is treated as still air" {
+  (creeping, still) = (with_wind("1e-320"), with_wind("0"))
+  expect advise(creeping, short_run) == advise(still, short_run)
 }

@@ -67,7 +67,8 @@ pub type View { along_x: Field, along_y: Field }
 
 // Returns how much of a wave is left when it's averaged over this many radians of its phase.
 fn smoothing(radians: F64) -> F64 {
-  if radians == 0.0 { 1.0 } else { (radians / 2.0).sin() / (radians / 2.0) }
+  half = radians / 2.0  // Half of the smallest float is 0 too.
+  if half == 0.0 { 1.0 } else { half.sin() / half }
 }
 
 // A wave's slope, averaged over a lenslet and an exposure, is a weaker wave a quarter turn ahead.
