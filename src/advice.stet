@@ -2,7 +2,7 @@
 import ./blur { Variance }
 import ./night { Night }
 import ./simulation { Baselines, Rig, Run, Trial }
-import ./stability { Delay, Gain, is_stable }
+import ./stability { Delay, Gain, is_stable, textbook_limit }
 
 pub data Advice {
   recommended: Trial?,
@@ -36,6 +36,11 @@ pub fn advise(night: Night, run: Run) -> Advice {
 
   // A gain that fails the delay stability check is never recommended.
   claim if succeeds and result.recommended is some(best) { is_stable(best.gain, stated_delay) }
+
+  // Whatever that check does, the advice never makes the loop run away.
+  claim if succeeds and result.recommended is some(best) {
+    best.gain < textbook_limit(stated_delay)
+  }
 
   // The advice is one of the trials. It beats a flat mirror, and no stable trial beats it.
   claim if succeeds and result.recommended is some(best) {

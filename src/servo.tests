@@ -1,3 +1,5 @@
+import ./stability { highest_gain, runaway_gain }
+
 type ShortDelay = Int where 1 <= it <= 5
 
 // Returns where a mirror with one actuator is during each frame.
@@ -33,4 +35,18 @@ test "a dead or stuck actuator doesn't upset the others" {
   for _ in 0..200 { servo.run_frame([5.0, -9.0, 1.5]) }
   expect servo.mirror.positions[..2] == [0.0, -2.0]
   expect servo.mirror.positions[2].is_near(1.5, 1e-9)
+}
+
+// Nudges the real loop for one frame, and returns its largest swing at the end of a long run.
+fn swing_left(gain: Gain, delay: Delay) -> F64 {
+  positions = follow([1.0 / gain] + List.filled(500 * delay, 0.0), gain, delay)
+  positions.last_items(4 * delay).map(position => position.abs()).max() else panic("it has run")
+}
+
+test "the stability check counts the delay as the loop does, at every delay" {
+  for delay in 1..=100 {
+    expect swing_left(highest_gain(delay), delay) < 1e-9
+    expect swing_left(0.98 * runaway_gain(delay), delay) < 0.1
+    expect swing_left(1.02 * runaway_gain(delay), delay) > 10.0
+  }
 }

@@ -14,6 +14,16 @@ pub type Gain = F64 where 0.001 <= it <= 100.0
 // Keeps the loop stable even if the sensor reads 25% too strongly.
 const margin = 0.8
 
+// The limit above, for claims. It sums the sine's series, to within 1e-10, so that it shares
+// nothing with the code that it judges.
+pub spec fn textbook_limit(delay: Delay) -> F64 {
+  angle = 3.141592653589793 / (4.0 * F64(delay) - 2.0)
+  square = angle * angle
+  tail = 1.0 - square / 110.0 * (1.0 - square / 156.0 * (1.0 - square / 210.0))
+  middle = 1.0 - square / 42.0 * (1.0 - square / 72.0 * tail)
+  2.0 * angle * (1.0 - square / 6.0 * (1.0 - square / 20.0 * middle))
+}
+
 // Returns the gain from which the loop's swings no longer die away.
 pub fn runaway_gain(delay: Delay) -> F64 { 2.0 * (pi / F64(4 * delay - 2)).sin() }
 
@@ -23,4 +33,25 @@ pub fn highest_gain(delay: Delay) -> F64 {
   (1000.0 * margin * runaway_gain(delay) + 1e-9).floor() / 1000.0
 }
 
-pub fn is_stable(gain: Gain, delay: Delay) -> Bool { gain <= highest_gain(delay) }
+pub fn is_stable(gain: Gain, delay: Delay) -> Bool {
+  // A gain that passes is below the runaway gain, and is at most 80% of it.
+  claim if result {
+    gain < textbook_limit(delay) and gain <= 0.8 * textbook_limit(delay) + 1e-9
+  }
+
+  // No gain is refused that's at least a thousandth below that.
+  claim if gain <= 0.8 * textbook_limit(delay) - 0.001 { result }
+
+  proof limits_are_right()
+  gain <= highest_gain(delay)
+}
+
+// The prover can't reason about a sine, but it can work one out for each delay.
+pub proof fn limits_are_right() {
+  claim every delay in 1..=100 {
+    limit = textbook_limit(delay)
+    (runaway_gain(delay) - limit).abs() <= 1e-9
+      and 0.8 * limit - 0.001 <= highest_gain(delay) <= 0.8 * limit + 1e-9
+      and highest_gain(delay) < limit
+  }
+}
