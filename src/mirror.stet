@@ -34,7 +34,8 @@ pub spec fn is_corrected(before: Mirror, after: Mirror, gain: F64, errors: [F64]
     and errors.size == before.positions.size
     and every i in 0..errors.size {
       wanted = before.positions[i] + gain * errors[i]
-      before.is_dead[i] or after.positions[i] == wanted.clamp(-before.travel, before.travel)
+      reached = wanted.clamp(-before.travel, before.travel)
+      identical(after.positions[i], if before.is_dead[i] { before.positions[i] } else { reached })
     }
 }
 

@@ -1,5 +1,6 @@
 // The delayed feedback loop, which measures what the mirror has left and later corrects it.
 import ./mirror { Mirror, is_corrected }
+import ./plain_loop { PlainLoop }
 import ./stability { Delay, Gain }
 
 pub type Servo {
@@ -17,6 +18,24 @@ pub type Servo {
   claim every i in 0..@waiting.size {
     identical(@waiting[i], @measured[@measured.size - @waiting.size + i])
   }
+
+// Whether this servo is just where the plain loop is after its first `count` frames.
+pub spec fn Servo.follows(self, plain: PlainLoop, count: Int) -> Bool {
+  size = @mirror.positions.size
+  @measured.size == count
+    and @delay == plain.delay
+    and identical(@gain, plain.gain)
+    and identical(@mirror.travel, plain.start.travel)
+    and @mirror.is_dead == plain.start.is_dead
+    and every i in 0..size {
+      identical(@mirror.positions[i], plain.position(count - 1, i))
+    }
+    and every frame, errors in @measured {
+      errors.size == size and every i in 0..size {
+        identical(errors[i], plain.reading(frame, i) - plain.position(frame, i))
+      }
+    }
+}
 
 pub fn Servo.new(take mirror: Mirror, gain: Gain, delay: Delay) -> Servo {
   claim result.measured.size == 0 and identical(result.mirror, old mirror)
@@ -47,6 +66,13 @@ pub fn Servo.run_frame(edit self, reading: [F64]) {
   }
 
   claim @delay == old @delay and @gain == old @gain
+
+  // For as long as it's given a plain loop's readings in order, it moves just as that loop does.
+  claim every plain: PlainLoop {
+    if (old self).follows(plain, frame) and identical(plain.readings.get(frame), reading) {
+      @follows(plain, frame + 1)
+    }
+  }
 
   if @waiting.size == @delay { @mirror.correct(@gain, @waiting.remove(0)) }
 
