@@ -26,6 +26,11 @@ pub spec fn PlainLoop.position(self, frame: Int, actuator: Int) -> F64 {
   (@position(frame - 1, actuator) + @gain * error).clamp(-@start.travel, @start.travel)
 }
 
+// Where all the actuators are during a frame.
+pub spec fn PlainLoop.shape(self, frame: Int) -> [F64] {
+  range_list(0, @start.positions.size).map(actuator => @position(frame, actuator))
+}
+
 // Nothing that's read less than `delay` frames before a frame has any effect on the mirror in it.
 pub proof fn newer_readings_are_ignored(a: PlainLoop, b: PlainLoop, frame: Int, actuator: Int) {
   require identical(b, PlainLoop { ..a, readings: b.readings })

@@ -2,12 +2,15 @@
 //
 // Every setting meets the same air, and is judged on snapshots at the same instants, so that a
 // difference between two settings isn't luck.
+part plain_trial
+
 import parallel
 import random
 import ./air { Field, Wave }
 import ./blur { Blur, Variance, round_variance }
 import ./mirror { Mirror }
 import ./night { Night, Speed }
+import ./plain_loop { PlainLoop }
 import ./pupil { Grid, variance }
 import ./reconstructor { Reconstructor }
 import ./sensor { Sensor, View }
@@ -76,11 +79,15 @@ fn snapshot_times(run: Run, edit rng: random.Rng) -> List<F64> {
 }
 
 pub fn Rig.new(night: Night, run: Run) -> Rig {
-  // The loops get the delay, the travel and the dead actuators that the operator stated.
+  claim fails == Grid.new(night.telescope, night.sensor.lenslets_across).cells.is_empty()
+
+  // The loops start flat, with the delay, the travel and the dead actuators that the operator
+  // stated.
   claim if succeeds {
     result.delay == night.control.delay_frames
       and result.flat_mirror.travel == night.mirror.travel_um
       and result.flat_mirror.is_dead == night.mirror.dead_map()
+      and every position in result.flat_mirror.positions { position == 0.0 }
   }
 
   sensor = Sensor.new(night)
@@ -115,10 +122,15 @@ fn Rig.blur_left(self, snapshot: Snapshot, positions: [F64]) -> F64 {
 
 fn Rig.average(self, sum: F64) -> Variance { round_variance(sum / F64(@snapshots.size)) }
 
+// Returns what the sensor reads, without noise, from the exposure whose middle is at this time.
+fn Rig.signal(self, view: View, seconds: F64) -> List<F64> {
+  @reconstructor.positions(view.slopes(seconds))
+}
+
 pub fn Rig.baselines(self) -> Baselines {
   view = @sensor.view(@waves, 0.0)
   blurs = parallel.map(@snapshots, snapshot => {
-    wanted = @reconstructor.positions(view.slopes(snapshot.seconds))
+    wanted = @signal(view, snapshot.seconds)
     var mirror = copy @flat_mirror
     mirror.correct(1.0, wanted)
     (@blur_left(snapshot, mirror.positions), @blur_left(snapshot, wanted))
@@ -135,10 +147,18 @@ pub fn Rig.baselines(self) -> Baselines {
 // subtracted.
 data Frame { number: Int, plus: List<F64>, minus: List<F64> }
 
+// Returns what noise adds to one frame's reading.
+fn Rig.noise(self, speed: Speed, frame: Int) -> List<F64> {
+  var rng = noise_stream(@seed, frame)
+  @reconstructor.positions(@sensor.noise(1.0 / F64(speed), edit rng))
+}
+
 fn Rig.read_frame(self, view: View, speed: Speed, number: Int) -> Frame {
-  var rng = noise_stream(@seed, number)
-  signal = @reconstructor.positions(view.slopes((F64(number) + 0.5) / F64(speed)))
-  noise = @reconstructor.positions(@sensor.noise(1.0 / F64(speed), edit rng))
+  proved require identical(view, @sensor.view(@waves, 1.0 / F64(speed)))
+  claim result.number == number and result.is_genuine(self, speed)
+
+  signal = @signal(view, (F64(number) + 0.5) / F64(speed))
+  noise = @noise(speed, number)
   Frame {
     number,
     plus: combine(signal, noise, (s, n) => s + n),
@@ -162,36 +182,79 @@ type Twins {
   noise_sum: F64 = 0.0,
 }
 
+// Returns the noise-free blur and the noise in a snapshot, with the twins' mirrors in these shapes.
+fn Rig.judge(self, snapshot: Snapshot, plus: [F64], minus: [F64]) -> (F64, F64) {
+  middle = combine(plus, minus, (p, m) => (p + m) / 2.0)
+  jitter = combine(plus, minus, (p, m) => (p - m) / 2.0)
+  (@blur_left(snapshot, middle), variance(@face.wavefront(jitter)))
+}
+
 fn Twins.run_frame(edit self, rig: Rig, speed: Speed, frame: Frame) {
+  // The twins get each frame in its turn, with its own reading.
+  spec gain = (old self).plus.gain
+  proved require 0 <= frame.number < rig.frame_count(speed) and frame.is_genuine(rig, speed)
+  proved require @follow(rig, speed, @plus.gain, frame.number)
+  claim @follow(rig, speed, gain, frame.number + 1)
+
   @plus.run_frame(frame.plus)
   @minus.run_frame(frame.minus)
   while rig.snapshots.get(@judged) is some(snapshot) and snapshot.frame(speed) == frame.number {
-    middle = combine(@plus.mirror.positions, @minus.mirror.positions, (p, m) => (p + m) / 2.0)
-    jitter = combine(@plus.mirror.positions, @minus.mirror.positions, (p, m) => (p - m) / 2.0)
-    @quiet_sum += rig.blur_left(snapshot, middle)
-    @noise_sum += variance(rig.face.wavefront(jitter))
+    invariant @follow(rig, speed, gain, frame.number + 1)
+
+    spec plus = rig.plain_loop(speed, gain, :plus)
+    spec minus = rig.plain_loop(speed, gain, :minus)
+    prove identical(@plus.mirror.positions[..], plus.shape(frame.number))
+    prove identical(@minus.mirror.positions[..], minus.shape(frame.number))
+
+    (quiet, noise) = rig.judge(snapshot, @plus.mirror.positions, @minus.mirror.positions)
+    @quiet_sum += quiet
+    @noise_sum += noise
     @judged += 1
   }
 }
 
+// A run ends with the frame that has the last snapshot.
+fn Rig.frame_count(self, speed: Speed) -> Int { @snapshots[@snapshots.size - 1].frame(speed) + 1 }
+
 // Runs the loop at one speed with each of the gains.
 pub fn Rig.try_speed(self, speed: Speed, gains: [Gain], baselines: Baselines) -> List<Trial> {
+  // Each trial has the blur of a plain loop with the speed and gain that it's labeled with.
+  claim result.size == gains.size
+  claim every i, trial in result {
+    trial.speed == speed
+      and identical(trial.gain, gains[i])
+      and trial.blur == @plain_blur(speed, gains[i], baselines)
+  }
+
   view = @sensor.view(@waves, 1.0 / F64(speed))
-  frame_count = @snapshots[@snapshots.size - 1].frame(speed) + 1
+  frame_count = @frame_count(speed)
   var loops = gains.map(gain => {
     servo = Servo.new(@flat_mirror, gain, @delay)
     Twins { plus: servo, minus: servo }
   })
 
   for first in 0..frame_count by batch_size {
+    invariant loops.size == gains.size
+    invariant every i, twins in loops {
+      twins.follow(self, speed, gains[i], min(first, max(frame_count, 0)))
+    }
+
     count = min(batch_size, frame_count - first)
     frames = parallel.filled_by(count, i => @read_frame(view, speed, first + i))
-    loops.parallel_each((_, edit twins) => {
-      for frame in frames { twins.run_frame(self, speed, frame) }
+    loops.parallel_each((at, edit twins) => {
+      invariant every i in 0..at { loops[i].follow(self, speed, gains[i], first + count) }
+      invariant every i in at..loops.size { loops[i].follow(self, speed, gains[i], first) }
+
+      for done, frame in frames {
+        invariant twins.follow(self, speed, gains[at], first + done)
+
+        twins.run_frame(self, speed, frame)
+      }
     })
   }
 
   loops.map(twins => {
+    if twins.judged < @snapshots.size { panic("a snapshot was out of order, and wasn't judged") }
     (quiet, noise) = (@average(twins.quiet_sum), @average(twins.noise_sum))
     Trial { speed, gain: twins.plus.gain, blur: Blur.divide(quiet, noise, baselines.instant) }
   })
