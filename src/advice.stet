@@ -1,6 +1,6 @@
 // Tries the night's settings, and chooses one.
 import ./blur { Variance }
-import ./night { Night }
+import ./night { Night, Speed }
 import ./simulation { Baselines, Rig, Run, Trial }
 import ./stability { Delay, Gain, is_stable, textbook_limit }
 
@@ -28,11 +28,121 @@ fn recommend(trials: [Trial], delay: Delay, flat: Variance) -> Trial? {
     }
   }
 
+  claim if is_in_order(trials) and result is some(best) {
+    every trial in trials {
+      if is_stable(trial.gain, delay) and is_before(trial, best) {
+        best.blur.total() < trial.blur.total()
+      }
+    }
+  }
+
   trials.filter(trial => is_useful(trial, delay, flat)).min_by(trial => trial.blur.total())
+}
+
+spec fn is_tried(trials: [Trial], speed: Speed, gain: Gain) -> Bool {
+  any trial in trials { trial.speed == speed and trial.gain == gain }
+}
+
+spec fn is_before(a: Trial, b: Trial) -> Bool {
+  a.speed < b.speed or (a.speed == b.speed and a.gain < b.gain)
+}
+
+spec fn is_in_order(trials: [Trial]) -> Bool {
+  every j in 0..trials.size {
+    every i in 0..j { is_before(trials[i], trials[j]) }
+  }
+}
+
+spec fn is_rising(gains: [Gain]) -> Bool {
+  every j in 0..gains.size {
+    every i in 0..j { gains[i] < gains[j] }
+  }
+}
+
+fn distinct_gains(gains: [Gain]) -> List<Gain> {
+  claim is_rising(result)
+  claim every gain in gains { result.has(gain) }
+  claim every gain in result { gains.has(gain) }
+
+  var distinct = gains.sorted_by(gain => gain)
+  distinct.dedup()
+  distinct
+}
+
+// Tries each of the speeds with each of the gains.
+fn try_settings(rig: Rig, speeds: [Speed], gains: [Gain], baselines: Baselines) -> List<Trial> {
+  proved require is_rising(gains)
+  proved require every j in 0..speeds.size {
+    every i in 0..j { speeds[i] < speeds[j] }
+  }
+
+  claim is_in_order(result)
+  claim every speed in speeds {
+    every gain in gains { is_tried(result, speed, gain) }
+  }
+
+  claim every trial in result {
+    speeds.has(trial.speed)
+      and gains.has(trial.gain)
+      and trial.blur == rig.plain_blur(trial.speed, trial.gain, baselines)
+  }
+
+  var trials = List<Trial>()
+  if gains.is_empty() { return trials }
+  for done, speed in speeds {
+    invariant is_in_order(trials)
+    invariant every trial in trials {
+      speeds[..done].has(trial.speed)
+        and gains.has(trial.gain)
+        and trial.blur == rig.plain_blur(trial.speed, trial.gain, baselines)
+    }
+
+    invariant every earlier in speeds[..done] {
+      every gain in gains { is_tried(trials, earlier, gain) }
+    }
+
+    trials.append(rig.try_speed(speed, gains, baselines))
+  }
+
+  trials
 }
 
 pub fn advise(night: Night, run: Run) -> Advice {
   spec stated_delay = night.control.delay_frames
+  spec control = night.control
+
+  // Every speed is tried with every stable gain.
+  claim if succeeds {
+    every speed in control.speeds_hz {
+      every gain in control.gains {
+        if is_stable(gain, stated_delay) { is_tried(result.trials, speed, gain) }
+      }
+    }
+  }
+
+  // Nothing else is tried, and nothing is tried twice.
+  claim if succeeds {
+    is_in_order(result.trials) and every trial in result.trials {
+      control.speeds_hz.has(trial.speed)
+        and control.gains.has(trial.gain)
+        and is_stable(trial.gain, stated_delay)
+    }
+  }
+
+  // The gains that were left out are those that fail the check.
+  claim if succeeds {
+    every gain: Gain {
+      result.unstable_gains.has(gain)
+        == (control.gains.has(gain) and not is_stable(gain, stated_delay))
+    }
+  }
+
+  // Each blur is that of a plain loop with the trial's setting, on the rig for this night and run.
+  claim if Rig.new(night, run) returns stated_rig {
+    succeeds and result.baselines == stated_rig.baselines() and every trial in result.trials {
+      trial.blur == stated_rig.plain_blur(trial.speed, trial.gain, result.baselines)
+    }
+  }
 
   // A gain that fails the delay stability check is never recommended.
   claim if succeeds and result.recommended is some(best) { is_stable(best.gain, stated_delay) }
@@ -51,6 +161,13 @@ pub fn advise(night: Night, run: Run) -> Advice {
       }
   }
 
+  // A tie goes to the lower speed, and then the lower gain.
+  claim if succeeds and result.recommended is some(best) {
+    every trial in result.trials {
+      if is_before(trial, best) { best.blur.total() < trial.blur.total() }
+    }
+  }
+
   // There's no advice only if no stable trial beats a flat mirror.
   claim if succeeds and result.recommended is none {
     every trial in result.trials {
@@ -59,19 +176,15 @@ pub fn advise(night: Night, run: Run) -> Advice {
   }
 
   delay = night.control.delay_frames
-  var speeds = night.control.speeds_hz.sorted(), gains = night.control.gains.sorted_by(gain => gain)
+  var speeds = night.control.speeds_hz.sorted()
   speeds.dedup()
-  gains.dedup()
+  gains = distinct_gains(night.control.gains)
 
   // The travel can keep an unstable loop's swings small, so its blur wouldn't give it away.
   stable_gains = gains.filter(gain => is_stable(gain, delay))
   rig = Rig.new(night, run)
   baselines = rig.baselines()
-  var trials = List<Trial>()
-  if not stable_gains.is_empty() {
-    for speed in speeds { trials.append(rig.try_speed(speed, stable_gains, baselines)) }
-  }
-
+  trials = try_settings(rig, speeds, stable_gains, baselines)
   Advice {
     recommended: recommend(trials, delay, baselines.flat),
     trials,
