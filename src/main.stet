@@ -22,6 +22,27 @@ fn complain(exit_code: u8, message: Str) -> u8 {
 }
 
 fn main() -> u8 {
+  // What's printed is the report on the advice for the night that was read, with the stated
+  // options.
+  claim before io.write_stdout(printed) {
+    any cli.read<Options>(_, _, _, _, _) returned options {
+      any night.parse(_) returned tonight {
+        run = Run { seed: options.seed, seconds: options.seconds }
+        printed == report.text(tonight, run, advice.advise(tonight, run), options.all).bytes
+      }
+    }
+  }
+
+  // Once there's advice, the exit code says whether it recommends anything, or that output was
+  // lost.
+  claim every advice.advise(_, _) returned tuned {
+    if io.write_stdout returned _ {
+      result == if tuned.recommended is none { 1 } else { 0 }
+    } else {
+      result == 3
+    }
+  }
+
   options = cli.read<Options>("mirrortune") catch e { return cli.report(e) }
   source = io.reader_or_stdin(options.night.path()).read_all() catch e { return complain(2, "{e}") }
 

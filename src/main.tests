@@ -1,5 +1,5 @@
 // These tests run the real main on a simulated machine.
-import server/scenarios { CommandResult, run_command }
+import server/scenarios { CommandResult, run_command, start_command }
 import ./samples { small_json }
 
 fn with_tool(scene: fn()) {
@@ -44,5 +44,16 @@ test "it exits with 2 for a mistake in its input" with scenarios {
       == refused("no lenslet is half lit: use more lenslets, or a smaller obstruction")
     expect run_command("-", input: "").exit_code == 2
     expect run_command("night.json --seconds 0").exit_code == 2
+  })
+}
+
+test "it exits with 3 if its report is lost" with scenarios {
+  with_tool(() => {
+    tool = start_command("- --seconds 0.2")
+    tool.close_output()
+    tool.type_text(small_json)
+    tool.close_input()
+    expect tool.wait_for_exit(10s) == 3
+    expect tool.stderr().starts_with("mirrortune: the output is incomplete: ")
   })
 }

@@ -9,9 +9,16 @@ import ./stability { highest_gain, runaway_gain }
 
 // With `lists_all`, the table has every trial, and not just the best at each speed.
 pub fn text(night: Night, run: Run, advice: Advice, lists_all: Bool) -> Text {
+  // The first line gives the recommended setting, or says that there's none.
+  claim if advice.recommended is some(best) {
+    result.starts_with(instruction(best))
+  } else {
+    result.starts_with("No recommendation: ")
+  }
+
   var sections = List<Text>()
   if advice.recommended is some(best) {
-    sections.push("Run the loop at {best.speed} Hz with a gain of {best.gain}.\n")
+    sections.push(instruction(best))
     sections.push(budget(night, advice, best))
   } else {
     sections.push("No recommendation: {refusal(advice)}.\n")
@@ -22,6 +29,10 @@ pub fn text(night: Night, run: Run, advice: Advice, lists_all: Bool) -> Text {
   sections.push(lines.map(line => "{line}\n").join(""))
   sections.push(conditions(night, run, advice))
   sections.join("\n")
+}
+
+fn instruction(best: Trial) -> Text {
+  "Run the loop at {best.speed} Hz with a gain of {best.gain}.\n"
 }
 
 fn refusal(advice: Advice) -> Text {

@@ -77,3 +77,9 @@ test "a setting that's tried alone gets no caution, unless the run is too short 
   expect cautions(small_night(), Run { ..run, seconds: 0.3 }, advice)
     == ["The run is too short for so slow a loop to settle, which adds lag. Raise --seconds."]
 }
+
+test "the printed gain reads back as exactly the one that passed the check" (gain: stability.Gain) {
+  line = instruction(Trial { ..sample_advice().trials[0], gain })
+  expect line.trim_prefix("Run the loop at 200 Hz with a gain of ").trim_suffix(".\n").to_float()
+    == gain
+}
