@@ -135,6 +135,15 @@ fn plain_loop(
   shapes
 }
 
+fn plain_variance(grid: Grid, snapshot: Snapshot, positions: [F64]) -> F64 {
+  left = List.filled_by(grid.cells.size, i => {
+    (x, y) = (grid.centers[grid.cells[i].column], grid.centers[grid.cells[i].row])
+    snapshot.heights[i] - mirror_height(positions, x, y)
+  })
+
+  left.sum(h => h * h) / F64(left.size) - (left.sum() / F64(left.size)).powi(2)
+}
+
 // Returns the mean blur of the plain loop, run once with each sign of the noise.
 fn plain_blur(night: Night, rig: Rig, trial: Trial, controller: Controller) -> F64 {
   grid = Grid.new(night.telescope, 32)
@@ -143,12 +152,7 @@ fn plain_blur(night: Night, rig: Rig, trial: Trial, controller: Controller) -> F
   for snapshot in rig.snapshots {
     for shapes in runs {
       frame = (snapshot.seconds * F64(trial.speed)).floor().to_int() else panic("it's a short run")
-      left = List.filled_by(grid.cells.size, i => {
-        (x, y) = (grid.centers[grid.cells[i].column], grid.centers[grid.cells[i].row])
-        snapshot.heights[i] - mirror_height(shapes[frame], x, y)
-      })
-
-      sum += left.sum(h => h * h) / F64(left.size) - (left.sum() / F64(left.size)).powi(2)
+      sum += plain_variance(grid, snapshot, shapes[frame])
     }
   }
 
@@ -163,6 +167,59 @@ test "a snapshot holds the air at its own time" {
     expect 0.1 <= snapshot.seconds < 0.4
     expect snapshot.heights[0].is_near(height_at(rig.waves, x, y, snapshot.seconds), 1e-6)
   }
+}
+
+test "a usual run has one snapshot in each of 256 equal parts, after its first quarter" (
+  seed: Int,
+) {
+  var rng = random.new(seed)
+  times = snapshot_times(Run { seed, seconds: 4.0 }, edit rng)
+  expect times.size == 256
+  for i, seconds in times { expect F64(i) <= (seconds - 1.0) / 3.0 * 256.0 <= F64(i + 1) }
+}
+
+test "the seed chooses both the air and the noise, and no two frames have the same noise" {
+  rig = Rig.new(small_night(), short_run)
+  other = Rig.new(small_night(), Run { ..short_run, seed: 2 })
+  expect rig.waves != other.waves
+  expect rig.noise(500, 0) != other.noise(500, 0)
+  expect Set.of(List.filled_by(1100, frame => rig.noise(500, frame)[0].bits())).size == 1100
+}
+
+test "the baselines are the blurs of a flat mirror, and of one that follows the air at once" {
+  mirror = MirrorLayout {
+    actuators_across: 5,
+    travel_um: 0.25,
+    dead: [Actuator { row: 2, column: 4 }],
+  }
+
+  tonight = Night { ..small_night(), mirror }
+  (rig, grid) = (Rig.new(tonight, short_run), Grid.new(tonight.telescope, 32))
+  view = rig.sensor.view(rig.waves, 0.0)
+  var flat = 0.0, instant = 0.0, unlimited = 0.0
+  for snapshot in rig.snapshots {
+    wanted = rig.reconstructor.positions(view.slopes(snapshot.seconds))
+    var reached = wanted.map(position => max(-0.25, min(0.25, position)))
+    reached[8] = 0.0
+    flat += plain_variance(grid, snapshot, [0.0; 25]) / 24.0
+    instant += plain_variance(grid, snapshot, reached) / 24.0
+    unlimited += plain_variance(grid, snapshot, wanted) / 24.0
+  }
+
+  baselines = rig.baselines()
+  expect F64(baselines.flat).is_near(flat, 0.51)
+  expect F64(baselines.instant).is_near(instant, 0.51)
+  expect F64(baselines.unlimited).is_near(unlimited, 0.51)
+}
+
+test "a gentle loop counts as settled at about when a thousandth of its first error is left" {
+  (speed, gain) = each((1000, 0.02), (400, 0.05))
+  seconds = each(1.2, 1.7)
+  var servo = Servo.new(Mirror.flat(5.0, [false]), gain, 1)
+  settling_frames = (F64(speed) * seconds / 4.0).floor().to_int() else panic("it's a short run")
+  for _ in 0..settling_frames { servo.run_frame([1.0]) }
+  trial = Trial { speed, gain, blur: Blur { lag: 0, noise: 0, detail: 0 } }
+  expect trial.has_settled(Run { seed: 1, seconds }) == (1.0 - servo.mirror.positions[0] < 0.001)
 }
 
 test "the three parts add up to a plain loop's blur, whatever the delay and the mirror's limits" {
