@@ -44,6 +44,13 @@ test "two points differ as Kolmogorov's law says, in any direction" {
   expect (square_nm * (tau / 500.0).powi(2) / law).is_near(1.0, 0.03)
 }
 
+test "the outer scale limits the air's whole variance, as von Kármán's law says" {
+  outer_scale_m = each(2.0, 25.0)
+  waves = seeded(Atmosphere { ..blowing(0.0), outer_scale_m }, 1)
+  square_radians = waves.sum(wave => wave.height.powi(2) / 2.0) * (tau / 500.0).powi(2)
+  expect (square_radians / (0.0863 * (outer_scale_m / 0.101).pow(5.0 / 3.0))).is_near(1.0, 0.01)
+}
+
 test "a field gives the plain sum of its waves" (seed: u8, milliseconds: u16) {
   waves = seeded(blowing(30.0), seed)
   grid = Grid.new(Telescope { diameter_m: 3.0, obstruction_m: 1.0 }, 5)

@@ -21,6 +21,12 @@ test "five magnitudes are a hundred times fewer photons" {
   expect sensor.photons(0.001).is_near(photons, 1e-9)
 }
 
+test "the photons are in proportion to the throughput" {
+  layout = SensorLayout { lenslets_across: 4, throughput: 0.6 }
+  tonight = Night { ..small_night(), guide_star: GuideStar { magnitude: 10.0 }, sensor: layout }
+  expect Sensor.new(tonight).photons(0.001).is_near(150.0, 1e-9)
+}
+
 test "the noise is that of a spot that's built photon by photon" {
   // A spot of 0.8" seeing through a 0.5 m lenslet is 0.805" wide, which is a rise of 1951 nm.
   var rng = random.new(1)
@@ -28,6 +34,20 @@ test "the noise is that of a spot that's built photon by photon" {
   expected = 1951.0 / 2.3548 * pupil.variance(centroids).sqrt()
   sensor = Sensor.new(Night { ..small_night(), sensor: SensorLayout { lenslets_across: 4 } })
   expect (sensor.slope_error(25.0) / expected).is_near(1.0, 0.04)
+}
+
+test "read noise is that of a centroid over 4 by 4 noisy pixels" {
+  // Each pixel is half as wide as the spot, which is a rise of 1951 nm.
+  offsets = List.filled_by(16, pixel => 1951.0 * (F64(pixel % 4) - 1.5) / 2.0)
+  var rng = random.new(1)
+  centroids = List.filled_by(4000, _ => offsets.sum(offset => offset * 3.0 * rng.normal()) / 25.0)
+  errors = [0.0, 3.0].map(read_noise_e => {
+    layout = SensorLayout { lenslets_across: 4, read_noise_e }
+    Sensor.new(Night { ..small_night(), sensor: layout }).slope_error(25.0)
+  })
+
+  added = errors[1].powi(2) - errors[0].powi(2)
+  expect (added / pupil.variance(centroids)).is_near(1.0, 0.08)
 }
 
 test "read noise outweighs photon noise only when photons are few" {
