@@ -1,4 +1,5 @@
 import ./blur { Blur }
+import ./night { Telescope }
 import ./samples { small_night }
 import ./simulation { Baselines }
 
@@ -82,4 +83,23 @@ test "the printed gain reads back as exactly the one that passed the check" (gai
   line = instruction(Trial { ..sample_advice().trials[0], gain })
   expect line.trim_prefix("Run the loop at 200 Hz with a gain of ").trim_suffix(".\n").to_float()
     == gain
+}
+
+test "a higher gain isn't suggested if the best is the highest that passes" {
+  low = sample_advice().trials[2]
+  best = Trial { ..low, gain: 0.8 }
+  advice = Advice { ..sample_advice(), recommended: best, trials: [low, best], unstable_gains: [] }
+  expect cautions(small_night(), run, advice) == []
+}
+
+test "the mirror's limits are blamed only if they add at least a printed nanometer" {
+  baselines = Baselines { flat: 640_000, instant: each(9000, 10_000, 10_050), unlimited: 10_000 }
+  report = text(small_night(), run, Advice { ..sample_advice(), baselines }, lists_all: false)
+  expect not report.contains("Dead actuators")
+}
+
+test "the Strehl ratio is for the stated wavelength" {
+  telescope = Telescope { diameter_m: 2.0, science_wavelength_nm: 1100.0 }
+  report = text(Night { ..small_night(), telescope }, run, sample_advice(), lists_all: false)
+  expect report.contains("for a Strehl ratio of 0.58 at 1100 nm.")
 }
