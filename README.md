@@ -73,20 +73,43 @@ target is the guide star itself. So expect a real telescope to do somewhat worse
 a few photons for each lenslet and frame.
 
 ## What's proved, and what's tested
-Proved, for every input:
-- A dead actuator stays flat, and no actuator goes beyond its travel.
-- The loop leaves the mirror alone until a measurement is as many frames old as its delay, and from
-  then on corrects it by just the measurement of that age.
-- A recommended gain passes the stability check for the stated delay. The setting beats a flat
-  mirror, and no stable setting that was tried beats it. There's a recommendation whenever a stable
-  setting that was tried beats a flat mirror.
-- Lag, noise and detail add up to the noise-free blur plus the noise, and their percents add up to
-  100. That none is negative is checked on every run.
+Proved, for every night that the file allows and every run that finishes:
+- **The mirror.** The listed actuators are dead, and no others. A dead actuator stays flat, and no
+  actuator goes beyond its travel.
+- **The delay.** The loop leaves the mirror alone until a measurement is as many frames old as its
+  delay, and from then on corrects it by just the measurement of that age. Nothing that the sensor
+  reads later has any effect on that frame.
+- **The trials.** Every stated speed is tried once with every stated gain that passes the stability
+  check, and nothing else is. Each blur is that of a plain loop with the speed and gain that it's
+  labeled with. That loop starts flat, has the stated delay, travel and dead actuators, and gets each
+  frame's own reading in turn. So a trial doesn't depend on what else is tried.
+- **Stability.** A recommended gain passes the check for the stated delay. A gain that passes is at
+  most 80% of the textbook's runaway gain, give or take 1e-9, and one that's a thousandth or more
+  below that always passes.
+- **The choice.** The recommended setting beats a flat mirror, no setting that was tried beats it,
+  and a tie goes to the lower speed and then the lower gain. There's a recommendation whenever a
+  stable setting beats a flat mirror.
+- **The blur's parts.** Lag, noise and detail add up to the noise-free blur plus the noise, and their
+  percents add up to 100.
+- **The report.** It's the one for the night that was read, with the stated options. Its first line
+  is the instruction for the recommended setting, or says that there's none, and the exit code agrees.
 
-Only tested:
-- That the stability check's formula is right, by running a loop at every allowed delay.
-- That the simulation gives each loop the stated mirror, delay and frames, and measures its blur
-  rightly, against a plain model and a classic integrator.
-- The physics, against Kolmogorov's law and the textbook's fitting error and noise formulas. It
-  hasn't been compared with a real telescope.
-- Reading the file, trying every stable setting, the printed report, and that a seed repeats.
+Checked on every run, which stops with a panic if one fails:
+- No part of the blur is negative, every correction is a number, and no snapshot is left out.
+
+Only tested, since this is where the proofs stop:
+- That the real loop settles below the textbook's runaway gain and runs away above it, at every
+  allowed delay.
+- What the sensor reads from the air, and the blur that a mirror's shape leaves. The plain loop in
+  [src/plain_trial.stet](src/plain_trial.stet) shares that code with the simulation. It's tested
+  against a separate model and a classic integrator.
+- The snapshots' times, and the blurs of the flat and the instant mirror, which the choice and the
+  split between lag and detail rest on.
+- The physics, against the laws of Kolmogorov and von Kármán and the textbook's fitting error and
+  noise formulas. It hasn't been compared with a real telescope.
+- Reading the file and the options, the report's wording and numbers, and that a seed repeats. A
+  script checks the example above.
+- That a run finishes without a panic, on nights at the ends of the ranges and at the largest size.
+
+The proofs take the standard library's claims as given, and that work on several cores has a plain
+loop's result. `stet prove --list-claims` lists the claims.
