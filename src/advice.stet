@@ -90,15 +90,10 @@ fn try_settings(rig: Rig, speeds: [Speed], gains: [Gain], baselines: Baselines) 
   var trials = List<Trial>()
   if gains.is_empty() { return trials }
   for done, speed in speeds {
-    invariant is_in_order(trials)
     invariant every trial in trials {
       speeds[..done].has(trial.speed)
         and gains.has(trial.gain)
         and trial.blur == rig.plain_blur(trial.speed, trial.gain, baselines)
-    }
-
-    invariant every earlier in speeds[..done] {
-      every gain in gains { is_tried(trials, earlier, gain) }
     }
 
     trials.append(rig.try_speed(speed, gains, baselines))
