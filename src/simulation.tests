@@ -30,6 +30,15 @@ test "still air has no lag, and a very bright star has no noise" {
   expect blur == Blur { lag: 0, noise: 0, detail: baselines.instant }
 }
 
+test "still air has no lag even if noise drives actuators to the end of their travel" {
+  (blur, baselines) = outcome([
+    (`"wind_m_s": 10`, `"wind_m_s": 0`),
+    (`"magnitude": 11`, `"magnitude": 14`),
+    (`"travel_um": 5`, `"travel_um": 0.5`),
+  ])
+  expect blur.lag == 0 and blur.detail == baselines.instant
+}
+
 test "more wind, a longer delay or a slower loop adds lag" {
   lag = outcome([]).0.lag
   expect outcome([(`"wind_m_s": 10`, `"wind_m_s": 20`)]).0.lag > 2 * lag
