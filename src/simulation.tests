@@ -153,10 +153,16 @@ fn plain_variance(grid: Grid, snapshot: Snapshot, positions: [F64]) -> F64 {
   left.sum(h => h * h) / F64(left.size) - (left.sum() / F64(left.size)).powi(2)
 }
 
-// Returns the mean blur of the plain loop, run once with each sign of the noise.
-fn plain_blur(night: Night, rig: Rig, trial: Trial, controller: Controller) -> F64 {
+// Returns the mean blur of the plain loop, run once with each of these signs on the noise.
+fn plain_blur(
+  night: Night,
+  rig: Rig,
+  trial: Trial,
+  controller: Controller,
+  noise_signs: [F64] = [1.0, -1.0],
+) -> F64 {
   grid = Grid.new(night.telescope, 32)
-  runs = [1.0, -1.0].map(sign => plain_loop(night, rig, trial, controller, sign))
+  runs = noise_signs.map(sign => plain_loop(night, rig, trial, controller, sign))
   var sum = 0.0
   for snapshot in rig.snapshots {
     for shapes in runs {
@@ -165,7 +171,7 @@ fn plain_blur(night: Night, rig: Rig, trial: Trial, controller: Controller) -> F
     }
   }
 
-  sum / F64(2 * rig.snapshots.size)
+  sum / F64(runs.size * rig.snapshots.size)
 }
 
 test "a snapshot holds the air at its own time" {
@@ -246,6 +252,30 @@ test "the three parts add up to a plain loop's blur, whatever the delay and the 
   for trial in rig.try_speed(speed, [0.05, 0.3], rig.baselines()) {
     expect F64(trial.blur.total()).is_near(plain_blur(tonight, rig, trial, :pseudo_open), 1.0)
   }
+}
+
+type Percent = Int where 1 <= it <= 100
+type ShortDelay = Int where 1 <= it <= 5
+
+test "lag and detail are what the same loop leaves without noise, and noise is all that it adds" (
+  wind: Percent,
+  faintness: Percent,
+  travel: Percent,
+  gain: Percent,
+  delay_frames: ShortDelay,
+) {
+  var tonight = small_night()
+  tonight.atmosphere.layers[0].wind_m_s = 0.3 * F64(wind - 1)
+  tonight.guide_star.magnitude = 8.0 + 0.1 * F64(faintness)
+  tonight.mirror.travel_um = 0.02 * F64(travel)
+  tonight.control.delay_frames = delay_frames
+  rig = Rig.new(tonight, Run { ..short_run, snapshot_count: 3 })
+  tried_gain = stability.highest_gain(delay_frames) * F64(gain) / 100.0
+  trial = rig.try_speed(100, [tried_gain], rig.baselines())[0]
+  noisy = plain_blur(tonight, rig, trial, :pseudo_open)
+  quiet = plain_blur(tonight, rig, trial, :pseudo_open, noise_signs: [0.0])
+  expect F64(trial.blur.lag + trial.blur.detail).is_near(min(quiet, noisy), 1.0)
+  expect F64(trial.blur.noise).is_near(max(noisy - quiet, 0.0), 1.0)
 }
 
 test "a classic integrator, which measures the light off the mirror, leaves about the same blur" {
