@@ -33,6 +33,8 @@
 - The one mirror corrects tilt too, out of the same travel.
 - If a loop leaves less blur, apart from noise, than an instant one would, its lag is 0 and its detail
   is that smaller blur. That happens when it averages away a coarse sensor's false slopes.
+- Noise that drives actuators to the end of their travel counts as noise. If a loop happens to leave
+  less blur with noise than without, its noise is 0, and lag and detail share that smaller blur.
 - An unknown name in the file is refused, and so is a number outside the wide ranges in
   src/night.stet, src/mirror.stet and src/stability.stet. So is an opening that half lights no
   lenslet.

@@ -64,7 +64,7 @@ Copy [examples/paranal.json](examples/paranal.json). A field without a default i
 ## Reading the blur
 The parts add up as squares, and the percents are shares of that sum.
 - **Mirror detail** is what this mirror and sensor would leave with no lag and no noise.
-- **Noise** is the mirror's jitter from photon and read noise.
+- **Noise** is what photon and read noise add to the blur of the same loop without them.
 - **Lag** is the rest. It comes from the delay, the length of a frame and a gentle gain.
 
 The air is frozen von Kármán turbulence, the sensor is linear with Gaussian centroid noise, and the
@@ -89,8 +89,8 @@ Proved, for every night that the file allows and every run that finishes:
 - **The choice.** The recommended setting beats a flat mirror, no setting that was tried beats it,
   and a tie goes to the lower speed and then the lower gain. There's a recommendation whenever a
   stable setting beats a flat mirror.
-- **The blur's parts.** Lag, noise and detail add up to the noise-free blur plus the noise, and their
-  percents add up to 100.
+- **The blur's parts.** Lag, noise and detail add up to the loop's blur, and their percents add up
+  to 100. Noise is all that the loop leaves beyond a plain loop with the same setting and no noise.
 - **The report.** It's the one for the night that was read, with the stated options. Its first line
   is the instruction for the recommended setting, or says that there's none, and the exit code agrees.
 

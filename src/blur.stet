@@ -19,14 +19,18 @@ pub fn Blur.total(self) -> Int {
 // Divides a loop's blur. `quiet` is what it would leave without noise, and `instant` is what the
 // same mirror and sensor would leave with neither noise nor lag.
 //
-// A slow loop can average away false slopes that an instant one would follow, so `quiet` may be the
-// smaller. Lag then costs nothing.
-pub fn Blur.divide(quiet: Variance, noise: Variance, instant: Variance) -> Blur {
-  claim result.total() == quiet + noise and result.noise == noise
-  claim result.lag == max(quiet - instant, 0)
+// Either cause may help a little, and then costs nothing. A slow loop can average away false slopes
+// that an instant one would follow, and noise can nudge an actuator off the end of its travel.
+pub fn Blur.divide(total: Variance, quiet: Variance, instant: Variance) -> Blur {
+  claim result.total() == total and result.noise == max(total - quiet, 0)
+  claim result.lag == max(min(quiet, total) - instant, 0)
 
-  detail = min(instant, quiet)
-  Blur { lag: quiet - detail, noise, detail }
+  // However much noise there is, none of it is blamed on lag or the mirror.
+  claim result.lag + result.detail <= quiet and result.detail <= instant
+
+  apart_from_noise = min(quiet, total)
+  detail = min(instant, apart_from_noise)
+  Blur { lag: apart_from_noise - detail, noise: total - apart_from_noise, detail }
 }
 
 // Returns the shares of lag, noise and detail, in whole percents that add up to 100.

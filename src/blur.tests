@@ -1,6 +1,11 @@
 test "lag is what the loop leaves beyond an instant one, if anything" {
-  expect Blur.divide(quiet: 50, noise: 7, instant: 30) == Blur { lag: 20, noise: 7, detail: 30 }
-  expect Blur.divide(quiet: 28, noise: 7, instant: 30) == Blur { lag: 0, noise: 7, detail: 28 }
+  expect Blur.divide(total: 57, quiet: 50, instant: 30) == Blur { lag: 20, noise: 7, detail: 30 }
+  expect Blur.divide(total: 35, quiet: 28, instant: 30) == Blur { lag: 0, noise: 7, detail: 28 }
+}
+
+test "noise that happens to help costs nothing" {
+  expect Blur.divide(total: 48, quiet: 50, instant: 30) == Blur { lag: 18, noise: 0, detail: 30 }
+  expect Blur.divide(total: 28, quiet: 50, instant: 30) == Blur { lag: 0, noise: 0, detail: 28 }
 }
 
 test "equal thirds still add up to 100, and no blur has no shares" {

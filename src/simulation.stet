@@ -143,9 +143,9 @@ pub fn Rig.baselines(self) -> Baselines {
   }
 }
 
-// What the sensor reads during one frame, as actuator positions, with its noise added and
+// What the sensor reads during one frame, as actuator positions, with its noise left out, added and
 // subtracted.
-data Frame { number: Int, plus: List<F64>, minus: List<F64> }
+data Frame { number: Int, quiet: List<F64>, plus: List<F64>, minus: List<F64> }
 
 // Returns what noise adds to one frame's reading.
 fn Rig.noise(self, speed: Speed, frame: Int) -> List<F64> {
@@ -163,6 +163,7 @@ fn Rig.read_frame(self, view: View, speed: Speed, number: Int) -> Frame {
     number,
     plus: combine(signal, noise, (s, n) => s + n),
     minus: combine(signal, noise, (s, n) => s - n),
+    quiet: signal,
   }
 }
 
@@ -170,45 +171,48 @@ fn Snapshot.frame(self, speed: Speed) -> Int {
   (@seconds * F64(speed)).floor().to_int() else panic("a run's length is limited")
 }
 
-// Two loops with the same setting and opposite noise. The shape halfway between their mirrors is
-// free of noise, and half their difference is noise alone. By the parallelogram law, the blurs of
-// those two shapes add up to the loops' mean blur, even while actuators are at the end of their
-// travel.
-type Twins {
+// Three loops with the same setting. A trial's blur is the mean of the two that get opposite noise,
+// which cancels any luck in how the noise lines up with the air. The one that gets none shows how
+// much of that blur the noise is to blame for.
+type Triplets {
+  quiet: Servo,
   plus: Servo,
   minus: Servo,
   judged: Size = 0,  // how many snapshots are in the sums
   quiet_sum: F64 = 0.0,
-  noise_sum: F64 = 0.0,
+  noisy_sum: F64 = 0.0,
 }
 
-// Returns the noise-free blur and the noise in a snapshot, with the twins' mirrors in these shapes.
-fn Rig.judge(self, snapshot: Snapshot, plus: [F64], minus: [F64]) -> (F64, F64) {
-  middle = combine(plus, minus, (p, m) => (p + m) / 2.0)
-  jitter = combine(plus, minus, (p, m) => (p - m) / 2.0)
-  (@blur_left(snapshot, middle), variance(@face.wavefront(jitter)))
+// Returns a snapshot's blur without noise and with it, with the triplets' mirrors in these shapes.
+fn Rig.judge(self, snapshot: Snapshot, quiet: [F64], plus: [F64], minus: [F64]) -> (F64, F64) {
+  noisy = (@blur_left(snapshot, plus) + @blur_left(snapshot, minus)) / 2.0
+  (@blur_left(snapshot, quiet), noisy)
 }
 
-fn Twins.run_frame(edit self, rig: Rig, speed: Speed, frame: Frame) {
-  // The twins get each frame in its turn, with its own reading.
+fn Triplets.run_frame(edit self, rig: Rig, speed: Speed, frame: Frame) {
+  // The triplets get each frame in its turn, with its own reading.
   spec gain = (old self).plus.gain
   proved require 0 <= frame.number < rig.frame_count(speed) and frame.is_genuine(rig, speed)
   proved require @follow(rig, speed, @plus.gain, frame.number)
   claim @follow(rig, speed, gain, frame.number + 1)
 
+  @quiet.run_frame(frame.quiet)
   @plus.run_frame(frame.plus)
   @minus.run_frame(frame.minus)
   while rig.snapshots.get(@judged) is some(snapshot) and snapshot.frame(speed) == frame.number {
     invariant @follow(rig, speed, gain, frame.number + 1)
 
-    spec plus = rig.plain_loop(speed, gain, :plus)
-    spec minus = rig.plain_loop(speed, gain, :minus)
-    prove identical(@plus.mirror.positions[..], plus.shape(frame.number))
-    prove identical(@minus.mirror.positions[..], minus.shape(frame.number))
+    spec plain_quiet = rig.plain_loop(speed, gain, :quiet)
+    spec plain_plus = rig.plain_loop(speed, gain, :plus)
+    spec plain_minus = rig.plain_loop(speed, gain, :minus)
+    prove identical(@quiet.mirror.positions[..], plain_quiet.shape(frame.number))
+    prove identical(@plus.mirror.positions[..], plain_plus.shape(frame.number))
+    prove identical(@minus.mirror.positions[..], plain_minus.shape(frame.number))
 
-    (quiet, noise) = rig.judge(snapshot, @plus.mirror.positions, @minus.mirror.positions)
+    (quiet, noisy) =
+      rig.judge(snapshot, @quiet.mirror.positions, @plus.mirror.positions, @minus.mirror.positions)
     @quiet_sum += quiet
-    @noise_sum += noise
+    @noisy_sum += noisy
     @judged += 1
   }
 }
@@ -230,32 +234,32 @@ pub fn Rig.try_speed(self, speed: Speed, gains: [Gain], baselines: Baselines) ->
   frame_count = @frame_count(speed)
   var loops = gains.map(gain => {
     servo = Servo.new(@flat_mirror, gain, @delay)
-    Twins { plus: servo, minus: servo }
+    Triplets { quiet: servo, plus: servo, minus: servo }
   })
 
   for first in 0..frame_count by batch_size {
     invariant loops.size == gains.size
-    invariant every i, twins in loops {
-      twins.follow(self, speed, gains[i], min(first, max(frame_count, 0)))
+    invariant every i, triplets in loops {
+      triplets.follow(self, speed, gains[i], min(first, max(frame_count, 0)))
     }
 
     count = min(batch_size, frame_count - first)
     frames = parallel.filled_by(count, i => @read_frame(view, speed, first + i))
-    loops.parallel_each((at, edit twins) => {
+    loops.parallel_each((at, edit triplets) => {
       invariant every i in 0..at { loops[i].follow(self, speed, gains[i], first + count) }
       invariant every i in at..loops.size { loops[i].follow(self, speed, gains[i], first) }
 
       for done, frame in frames {
-        invariant twins.follow(self, speed, gains[at], first + done)
+        invariant triplets.follow(self, speed, gains[at], first + done)
 
-        twins.run_frame(self, speed, frame)
+        triplets.run_frame(self, speed, frame)
       }
     })
   }
 
-  loops.map(twins => {
-    if twins.judged < @snapshots.size { panic("a snapshot was out of order, and wasn't judged") }
-    (quiet, noise) = (@average(twins.quiet_sum), @average(twins.noise_sum))
-    Trial { speed, gain: twins.plus.gain, blur: Blur.divide(quiet, noise, baselines.instant) }
+  loops.map(triplets => {
+    if triplets.judged < @snapshots.size { panic("a snapshot was out of order, and wasn't judged") }
+    (noisy, quiet) = (@average(triplets.noisy_sum), @average(triplets.quiet_sum))
+    Trial { speed, gain: triplets.plus.gain, blur: Blur.divide(noisy, quiet, baselines.instant) }
   })
 }
