@@ -63,13 +63,15 @@ test "without a recommendation, it says why and marks nothing as best" {
     == "No recommendation: no gain passes the delay stability check."
 }
 
-test "a higher gain is suggested only if the stability check leaves room for one" {
+test "a higher gain is suggested if the stability check leaves room for one" {
+  // The best is 0.5 and the limit is 0.8, whether or not gains beyond it were listed too.
   sample = sample_advice()
-  advice = Advice { ..sample, recommended: sample.trials[1] }
-  slower = "The best speed is the lowest that was tried, so a lower one may do better."
-  expect cautions(small_night(), run, advice) == [slower]
-  expect cautions(small_night(), run, Advice { ..advice, unstable_gains: [] })
-    == [slower, "The best gain is the highest that was tried, so a higher one may do better."]
+  unstable_gains = each(List<stability.Gain>(), sample.unstable_gains)
+  advice = Advice { ..sample, recommended: sample.trials[1], unstable_gains }
+  expect cautions(small_night(), run, advice) == [
+    "The best speed is the lowest that was tried, so a lower one may do better.",
+    "The best gain is the highest that was tried, so a higher one may do better.",
+  ]
 }
 
 test "a setting that's tried alone gets no caution, unless the run is too short for it" {
