@@ -1,5 +1,5 @@
 import ./blur { Blur }
-import ./night { Telescope }
+import ./night { Control, Telescope }
 import ./samples { small_night }
 import ./simulation { Baselines }
 
@@ -72,6 +72,28 @@ test "a higher gain is suggested if the stability check leaves room for one" {
     "The best speed is the lowest that was tried, so a lower one may do better.",
     "The best gain is the highest that was tried, so a higher one may do better.",
   ]
+}
+
+type Hundredths = Int where 1 <= it <= 100
+type ShortDelay = Int where 1 <= it <= 5
+
+test "given a choice of gains, the report says if the search stopped short of the stable ones" (
+  listed: [Hundredths; 3],
+  delay_frames: ShortDelay,
+) {
+  gains: List<stability.Gain> = listed.map(hundredths => F64(hundredths) / 100.0)
+  control = Control { delay_frames, speeds_hz: [500], gains }
+  tonight = Night { ..small_night(), control }
+  brief = Run { seed: 1, seconds: 0.1, snapshot_count: 4 }
+  tuned = advice.advise(tonight, brief)
+  best = tuned.recommended else return
+
+  passes = gains.filter(gain => stability.is_stable(gain, delay_frames))
+  had_choice = gains.any(gain => gain != best.gain)
+  has_room = stability.is_stable(best.gain + 0.0005, delay_frames)
+  expect text(tonight, brief, tuned, lists_all: false)
+      .contains("gain is the highest that was tried")
+    == (had_choice and has_room and passes.all(gain => gain <= best.gain))
 }
 
 test "a setting that's tried alone gets no caution, unless the run is too short for it" {
