@@ -26,8 +26,9 @@
 - A gain that fails the stability check isn't simulated.
 - The mirror starts flat. The first quarter of a run lets the loop settle, and blur is the mean of
   256 snapshots from the rest. Every setting meets the same air.
-- The report says if the best setting is at an end of those that were tried, or is too slow to
-  settle in the run.
+- The report says if the best speed or gain is at an end of those that were tried, unless it was the
+  only one listed or no higher gain would pass the check.
+- It also says if the best setting is too slow to settle in the run.
 - A dead actuator is stuck at flat. Its neighbors aren't driven harder to make up for it, or for one
   that's at the end of its travel.
 - The one mirror corrects tilt too, out of the same travel.

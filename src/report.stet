@@ -123,13 +123,12 @@ fn remarks(night: Night, advice: Advice) -> List<Text> {
 fn cautions(night: Night, run: Run, advice: Advice) -> List<Text> {
   best = advice.recommended else return []
   (first, last) = (advice.trials[0], advice.trials[advice.trials.size - 1])
-  can_raise_gain =
-    advice.unstable_gains.is_empty() and last.gain < highest_gain(night.control.delay_frames)
+  has_several_gains = first.gain < last.gain or not advice.unstable_gains.is_empty()
   var lines = List<Text>()
   if first.speed == best.speed < last.speed { lines.push(at_edge("speed", "lowest", "lower")) }
   if first.speed < best.speed == last.speed { lines.push(at_edge("speed", "highest", "higher")) }
   if first.gain == best.gain < last.gain { lines.push(at_edge("gain", "lowest", "lower")) }
-  if first.gain < best.gain == last.gain and can_raise_gain {
+  if has_several_gains and best.gain == last.gain < highest_gain(night.control.delay_frames) {
     lines.push(at_edge("gain", "highest", "higher"))
   }
 

@@ -96,8 +96,8 @@ test "given a choice of gains, the report says if the search stopped short of th
     == (had_choice and has_room and passes.all(gain => gain <= best.gain))
 }
 
-test "a setting that's tried alone gets no caution, unless the run is too short for it" {
-  advice = Advice { ..sample_advice(), trials: [sample_advice().trials[2]] }
+test "a setting that's listed alone gets no caution, unless the run is too short for it" {
+  advice = Advice { ..sample_advice(), trials: [sample_advice().trials[2]], unstable_gains: [] }
   expect cautions(small_night(), run, advice) == []
   expect cautions(small_night(), Run { ..run, seconds: 0.3 }, advice)
     == ["The run is too short for so slow a loop to settle, which adds lag. Raise --seconds."]
