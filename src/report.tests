@@ -5,6 +5,9 @@ import ./simulation { Baselines }
 
 const run = Run { seed: 7, seconds: 1.5 }
 
+const too_short =
+  "The run is too short for so slow a loop to settle, which adds lag. Raise --seconds."
+
 fn sample_advice() -> Advice {
   best = Trial { speed: 500, gain: 0.2, blur: Blur { lag: 900, noise: 1600, detail: 14_400 } }
   Advice {
@@ -99,8 +102,18 @@ test "given a choice of gains, the report says if the search stopped short of th
 test "a setting that's listed alone gets no caution, unless the run is too short for it" {
   advice = Advice { ..sample_advice(), trials: [sample_advice().trials[2]], unstable_gains: [] }
   expect cautions(small_night(), run, advice) == []
-  expect cautions(small_night(), Run { ..run, seconds: 0.3 }, advice)
-    == ["The run is too short for so slow a loop to settle, which adds lag. Raise --seconds."]
+  expect cautions(small_night(), Run { ..run, seconds: 0.3 }, advice) == [too_short]
+}
+
+// Advice from trying just one setting.
+fn only(speed: night.Speed, gain: stability.Gain) -> Advice {
+  best = Trial { ..sample_advice().trials[0], speed, gain }
+  Advice { ..sample_advice(), recommended: best, trials: [best], unstable_gains: [] }
+}
+
+test "a loop that's still ringing from its start hasn't settled" {
+  // After 10 frames, this loop is still off by a third of the air's height.
+  expect cautions(small_night(), Run { ..run, seconds: 0.4 }, only(100, 0.8)) == [too_short]
 }
 
 test "the printed gain reads back as exactly the one that passed the check" (gain: stability.Gain) {
