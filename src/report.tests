@@ -1,6 +1,8 @@
 import ./blur { Blur }
+import ./mirror { Mirror }
 import ./night { Control, Telescope }
 import ./samples { small_night }
+import ./servo { Servo }
 import ./simulation { Baselines }
 
 const run = Run { seed: 7, seconds: 1.5 }
@@ -114,6 +116,32 @@ fn only(speed: night.Speed, gain: stability.Gain) -> Advice {
 test "a loop that's still ringing from its start hasn't settled" {
   // After 10 frames, this loop is still off by a third of the air's height.
   expect cautions(small_night(), Run { ..run, seconds: 0.4 }, only(100, 0.8)) == [too_short]
+}
+
+type MiddlingDelay = Int where 1 <= it <= 20
+type FramesPerDelay = Int where 1 <= it <= 60
+
+test "a run is too short just if a thousandth of the flat start is left after its first quarter" (
+  delay_frames: MiddlingDelay,
+  share: Hundredths,
+  length: FramesPerDelay,
+) {
+  gain = max(stability.highest_gain(delay_frames) * F64(share) / 100.0, 0.001)
+  settling_frames = length * delay_frames
+  var servo = Servo.new(Mirror.flat(5.0, [false]), gain, delay_frames), most_left = 0.0
+  for frame in 0..settling_frames + 20 * delay_frames {
+    servo.run_frame([1.0])
+    if frame >= settling_frames {
+      most_left = max(most_left, (1.0 - servo.mirror.positions[0]).abs())
+    }
+  }
+
+  var tonight = small_night()
+  tonight.control.delay_frames = delay_frames
+  lines = cautions(tonight, Run { ..run, seconds: 4.0 }, only(settling_frames, gain))
+
+  // Rounding may put exactly a thousandth on either side.
+  expect if lines.has(too_short) { most_left > 0.001 - 1e-12 } else { most_left < 0.001 + 1e-12 }
 }
 
 test "the printed gain reads back as exactly the one that passed the check" (gain: stability.Gain) {
