@@ -132,7 +132,7 @@ fn cautions(night: Night, run: Run, advice: Advice) -> List<Text> {
     lines.push(at_edge("gain", "highest", "higher"))
   }
 
-  if not best.has_settled(run) {
+  if not best.has_settled(night.control.delay_frames, run) {
     lines.push(
       "The run is too short for so slow a loop to settle, which adds lag. Raise --seconds."
     )

@@ -104,7 +104,7 @@ test "given a choice of gains, the report says if the search stopped short of th
 test "a setting that's listed alone gets no caution, unless the run is too short for it" {
   advice = Advice { ..sample_advice(), trials: [sample_advice().trials[2]], unstable_gains: [] }
   expect cautions(small_night(), run, advice) == []
-  expect cautions(small_night(), Run { ..run, seconds: 0.3 }, advice) == [too_short]
+  expect cautions(small_night(), Run { ..run, seconds: 0.15 }, advice) == [too_short]
 }
 
 // Advice from trying just one setting.
@@ -126,7 +126,7 @@ test "a run is too short just if a thousandth of the flat start is left after it
   share: Hundredths,
   length: FramesPerDelay,
 ) {
-  gain = max(stability.highest_gain(delay_frames) * F64(share) / 100.0, 0.001)
+  gain = max(stability.highest_gain(delay_frames) * (F64(share) / 100.0), 0.001)
   settling_frames = length * delay_frames
   var servo = Servo.new(Mirror.flat(5.0, [false]), gain, delay_frames), most_left = 0.0
   for frame in 0..settling_frames + 20 * delay_frames {

@@ -16,7 +16,7 @@ import ./reconstructor { Reconstructor }
 import ./sensor { Sensor, View }
 import ./servo { Servo }
 import ./sheet { Face, Sheet }
-import ./stability { Delay, Gain }
+import ./stability { Delay, Gain, settling_frames }
 
 pub data Run { seed: Int, seconds: Seconds, snapshot_count: SnapshotCount = 256 }
 
@@ -36,10 +36,9 @@ const batch_size = 256
 // One setting of the loop, and how it did.
 pub data Trial { speed: Speed, gain: Gain, blur: Blur }
 
-// Whether the loop has forgotten its flat start by the first snapshot. That error shrinks by about
-// `gain` in each frame, and eight e-foldings leave less than a thousandth of it.
-pub fn Trial.has_settled(self, run: Run) -> Bool {
-  @gain * F64(@speed) * settling_share * run.seconds >= 8.0
+// Whether the loop has forgotten its flat start by the first snapshot.
+pub fn Trial.has_settled(self, delay: Delay, run: Run) -> Bool {
+  F64(settling_frames(@gain, delay)) <= F64(@speed) * settling_share * run.seconds
 }
 
 // The blur without a loop, to compare trials with.

@@ -234,7 +234,7 @@ test "a gentle loop counts as settled at about when a thousandth of its first er
   settling_frames = (F64(speed) * seconds / 4.0).floor().to_int() else panic("it's a short run")
   for _ in 0..settling_frames { servo.run_frame([1.0]) }
   trial = Trial { speed, gain, blur: Blur { lag: 0, noise: 0, detail: 0 } }
-  expect trial.has_settled(Run { seed: 1, seconds }) == (1.0 - servo.mirror.positions[0] < 0.001)
+  expect trial.has_settled(1, Run { seed: 1, seconds }) == (1.0 - servo.mirror.positions[0] < 0.001)
 }
 
 test "the three parts add up to a plain loop's blur, whatever the delay and the mirror's limits" {

@@ -46,6 +46,20 @@ pub fn is_stable(gain: Gain, delay: Delay) -> Bool {
   gain <= highest_gain(delay)
 }
 
+// Returns how many frames pass before a loop has less than a thousandth of its first error left,
+// for good. A high gain rings, and may take far longer than a gentler one.
+pub fn settling_frames(gain: Gain, delay: Delay) -> Size {
+  require is_stable(gain, delay)
+
+  // The last `delay` errors decide all later ones, so stop once those are too small to matter.
+  var errors = List.filled(delay, 1.0)
+  while errors.last_items(delay).any(error => error.abs() > 1e-6) {
+    errors.push(errors[errors.size - 1] - gain * errors[errors.size - delay])
+  }
+
+  1 + (errors.find_last_where(error => error.abs() >= 0.001) else panic("the first error is 1"))
+}
+
 // The prover can't reason about a sine, but it can work one out for each delay.
 pub proof fn limits_are_right() {
   claim every delay in 1..=100 {

@@ -34,3 +34,10 @@ test "at every delay, the highest gain that passes settles even if the sensor re
     expect swing_left(1.2 * highest_gain(delay), delay) < 1e-3
   }
 }
+
+test "at every delay, the lowest and the highest gain that pass settle in the end" {
+  for delay in 1..=100 {
+    expect 6000 < settling_frames(0.001, delay) < 7000
+    expect 14 <= settling_frames(highest_gain(delay), delay) < 50 * delay
+  }
+}
