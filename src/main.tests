@@ -31,6 +31,16 @@ test "it exits with 1 if it has nothing to recommend" with scenarios {
   })
 }
 
+test "it says so if the run ends before the loop could correct anything" with scenarios {
+  with_tool(() => {
+    result = run_changed(
+      `"delay_frames": 2, "speeds_hz": [200, 500], "gains": [0.2, 0.5]`,
+      `"delay_frames": 10, "speeds_hz": [50]`,
+    )
+    expect result.exit_code == 1 and result.stdout.contains("Raise --seconds.")
+  })
+}
+
 fn refused(message: Str) -> CommandResult {
   CommandResult { exit_code: 2, stderr: "mirrortune: {message}\n" }
 }
