@@ -1,7 +1,7 @@
 import ./blur { Blur }
 import ./mirror { Mirror }
 import ./night { Control, Telescope }
-import ./samples { small_night }
+import ./samples { small_json, small_night }
 import ./servo { Servo }
 import ./simulation { Baselines }
 
@@ -142,6 +142,33 @@ test "a run is too short just if a thousandth of the flat start is left after it
 
   // Rounding may put exactly a thousandth on either side.
   expect if lines.has(too_short) { most_left > 0.001 - 1e-12 } else { most_left < 0.001 + 1e-12 }
+}
+
+// Returns the report on a tenth of a second of one setting.
+fn brief_report(tonight: Night, control: Control) -> Text {
+  (tried, brief) = (Night { ..tonight, control }, Run { seed: 1, seconds: 0.1, snapshot_count: 4 })
+  text(tried, brief, advice.advise(tried, brief), lists_all: false)
+}
+
+test "a night that any stable loop would sharpen isn't given up on for want of time" (
+  delay_frames: MiddlingDelay,
+  share: Hundredths,
+  speed: Hundredths,
+) {
+  var tonight = small_night()
+  tonight.atmosphere.layers[0].wind_m_s = 0.0
+  tonight.guide_star.magnitude = 0.0
+  gain = max(stability.highest_gain(delay_frames) * (F64(share) / 100.0), 0.001)
+  report = brief_report(tonight, Control { delay_frames, speeds_hz: [3 * speed], gains: [gain] })
+  expect report.starts_with("Run the loop") or report.contains(too_short)
+}
+
+test "a longer run isn't suggested if noise or the mirror is why no setting helps" {
+  (before, after) =
+    each((`"magnitude": 11`, `"magnitude": 22`), (`"travel_um": 5`, `"travel_um": 0`))
+  tonight = night.parse(small_json.replace(before, after))
+  report = brief_report(tonight, Control { delay_frames: 2, speeds_hz: [500], gains: [0.1] })
+  expect report.starts_with("No recommendation") and not report.contains(too_short)
 }
 
 test "the printed gain reads back as exactly the one that passed the check" (gain: stability.Gain) {
