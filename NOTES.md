@@ -29,7 +29,8 @@
 - The report says if the best speed or gain is at an end of those that were tried, unless it was the
   only one listed or no higher gain would pass the check.
 - It also says if the best setting is too slow to settle in the run, which means that a thousandth of
-  the flat start's error is left at some time after the first quarter.
+  the flat start's error is left at some time after the first quarter. With no recommendation, it
+  says that of any setting whose noise and detail alone would beat a flat mirror.
 - A dead actuator is stuck at flat. Its neighbors aren't driven harder to make up for it, or for one
   that's at the end of its travel.
 - The one mirror corrects tilt too, out of the same travel.

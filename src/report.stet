@@ -119,24 +119,33 @@ fn remarks(night: Night, advice: Advice) -> List<Text> {
   lines
 }
 
-// Says where a better setting than the recommended one may have been missed.
+const unsettled =
+  "The run is too short for so slow a loop to settle, which adds lag. Raise --seconds."
+
+// Says where a better setting may have been missed.
 fn cautions(night: Night, run: Run, advice: Advice) -> List<Text> {
-  best = advice.recommended else return []
+  delay = night.control.delay_frames
+  best = advice.recommended else {
+    // More time can only take away lag, so it's no use if the other parts are already too large.
+    needs_time = advice.trials.any(trial => {
+      trial.blur.noise + trial.blur.detail < advice.baselines.flat
+        and not trial.has_settled(delay, run)
+    })
+
+    return if needs_time { [unsettled] } else { [] }
+  }
+
   (first, last) = (advice.trials[0], advice.trials[advice.trials.size - 1])
   has_several_gains = first.gain < last.gain or not advice.unstable_gains.is_empty()
   var lines = List<Text>()
   if first.speed == best.speed < last.speed { lines.push(at_edge("speed", "lowest", "lower")) }
   if first.speed < best.speed == last.speed { lines.push(at_edge("speed", "highest", "higher")) }
   if first.gain == best.gain < last.gain { lines.push(at_edge("gain", "lowest", "lower")) }
-  if has_several_gains and best.gain == last.gain < highest_gain(night.control.delay_frames) {
+  if has_several_gains and best.gain == last.gain < highest_gain(delay) {
     lines.push(at_edge("gain", "highest", "higher"))
   }
 
-  if not best.has_settled(night.control.delay_frames, run) {
-    lines.push(
-      "The run is too short for so slow a loop to settle, which adds lag. Raise --seconds."
-    )
-  }
+  if not best.has_settled(delay, run) { lines.push(unsettled) }
 
   lines
 }
