@@ -91,8 +91,10 @@ Proved, for every night that the file allows and every run that finishes:
   stable setting beats a flat mirror.
 - **The blur's parts.** Lag, noise and detail add up to the loop's blur, and their percents add up
   to 100. Noise is all that the loop leaves beyond a plain loop with the same setting and no noise.
-- **The report.** It's the one for the night that was read, with the stated options. Its first line
-  is the instruction for the recommended setting, or says that there's none, and the exit code agrees.
+- **The report.** It's the one for the night that was read, with the stated options, and nothing else
+  goes to standard output but the help. Its first line is the instruction for the recommended setting,
+  or says that there's none, and the exit code agrees. Once the options are accepted, a run ends without
+  advice only if its file can't be read, is refused or lights no lenslet, and then it exits with 2.
 
 Checked on every run, which stops with a panic if one fails:
 - No part of the blur is negative, every correction is a number, and no snapshot is left out.

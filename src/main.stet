@@ -21,14 +21,22 @@ fn complain(exit_code: u8, message: Str) -> u8 {
   io.report(exit_code, "mirrortune: {system.unquoted_line(message)}")
 }
 
+spec fn has_bad_input() -> Bool {
+  io.reader_or_stdin failed
+    or io.Reader.read_all failed
+    or night.parse failed
+    or advice.advise failed
+}
+
 fn main() -> u8 {
   // What's printed is the report on the advice for the night that was read, with the stated
   // options.
   claim before io.write_stdout(printed) {
     any cli.read<Options>(_, _, _, _, _) returned options {
-      any night.parse(_) returned tonight {
+      any night.parse(parsed) returned tonight {
         run = Run { seed: options.seed, seconds: options.seconds }
         printed == report.text(tonight, run, advice.advise(tonight, run), options.all).bytes
+          and any io.Reader.read_all(_) returned source { parsed == source }
       }
     }
   }
@@ -42,6 +50,15 @@ fn main() -> u8 {
       result == 3
     }
   }
+
+  // Otherwise it has only answered its command line, or it exits with 2 for a mistake in the input.
+  claim advice.advise returned _
+    or (cli.read failed and cli.report returned result)
+    or (result == 2 and has_bad_input())
+
+  // The report is printed once at most, and nothing else is but the help.
+  claim io.write_stdout.calls.size <= 1
+  claim never uses Stdout except [io.write_stdout, cli.read, cli.report]
 
   options = cli.read<Options>("mirrortune") catch e { return cli.report(e) }
   source = io.reader_or_stdin(options.night.path()).read_all() catch e { return complain(2, "{e}") }
