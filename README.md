@@ -36,8 +36,9 @@ lists every setting. The file `-` is standard input. It exits with 0 if it recom
 if none is both stable and better than a flat mirror, 2 for a mistake in the input, and 3 if it
 couldn't write its output.
 
-On four cores, the example takes half a second. With 40 lenslets across it takes 3 s, and with 128,
-the most allowed, about a minute and 700 MB.
+On four cores, the example takes about a second. With 40 lenslets across and a mirror to match it
+takes 7 s, and with 128, the most allowed, two minutes and 700 MB. A mirror that's far finer than its
+sensor takes much longer: 129 actuators across with one lenslet need a quarter of an hour and 2.6 GB.
 
 ## The night's file
 Copy [examples/paranal.json](examples/paranal.json). A field without a default is required.
@@ -109,8 +110,8 @@ Only tested, since this is where the proofs stop:
   split between lag and detail rest on.
 - The physics, against the laws of Kolmogorov and von Kármán and the textbook's fitting error and
   noise formulas. It hasn't been compared with a real telescope.
-- Reading the file and the options, the report's wording and numbers, and that a seed repeats. A
-  script checks the example above.
+- Reading the file and the options, the report's wording, numbers and cautions, and that a seed
+  repeats. A script checks the example above.
 - That a run finishes without a panic, on nights at the ends of the ranges and at the largest size.
 
 The proofs take the standard library's claims as given, and that work on several cores has a plain

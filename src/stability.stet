@@ -11,7 +11,7 @@ pub type Delay = Int where 1 <= it <= 100
 // The share of a measured error that one correction removes.
 pub type Gain = F64 where 0.001 <= it <= 100.0
 
-// Keeps the loop stable even if the sensor reads 25% too strongly.
+// Keeps the loop stable if the sensor reads too strongly by anything less than 25%.
 const margin = 0.8
 
 // The limit above, for claims. It sums the sine's series, to within 1e-10, so that it shares
