@@ -1,25 +1,10 @@
 # Notes
 
 ## Open questions about the spec
-- **How is a measurement's age counted?** By frame number. With a delay of 2, what the sensor
-  collects during frame 10 first shapes the mirror during frame 12. So the delay includes the
-  exposure, and 0 is refused, since a frame can't be corrected before it has been measured.
-- **What is "the delay stability check"?** With a delay of d frames, the loop swings without end
-  from a gain of 2 sin(π / (4d − 2)). A gain passes if it's at most 80% of that, rounded down to
-  thousandths. The margin is our choice: it allows for a sensor that reads too strongly by
-  anything less than 25%.
-- **Where does blur go that is neither lag, noise nor the actuators' spacing?** Dead actuators,
-  running out of travel and what the sensor is too coarse to read all count as the mirror's detail.
 - **Is there a least number of photons for a frame?** There's none now. The sensor stays linear however
   faint the star, so with no read noise, which is the default, the fastest speed tends to win. The
   example at magnitude 16 with no read noise gets 2000 Hz, at 0.1 photons for each lenslet and frame,
   where a real sensor would see no spot. The alternative is to warn of such speeds, or leave them out.
-- **Should a setting be judged only once it has settled?** All are judged after the same first quarter
-  of the run, and the report doesn't warn of an unsettled one that lost. In almost still air with few
-  gains, that can be the true best: with gains of 0.01 and 0.3 at 100 Hz, a run of 2 s can pick 0.3
-  (382 nm) where one of 60 s picks 0.01 (149 nm). The alternative is a longer lead-in for slow loops.
-- **Should a mirror that's far finer than its sensor be refused?** It's simulated, which can take a
-  quarter of an hour, with no sign of progress.
 
 ## Rules that must always hold
 1. A correction uses only measurements that are at least the stated number of frames old.
@@ -32,16 +17,25 @@
 7. The same file and seed give the same answer.
 
 ## Other rules
+- A measurement's age is counted by frame number. With a delay of 2, what the sensor collects during
+  frame 10 first shapes the mirror during frame 12. So the delay includes the exposure, and 0 is
+  refused, since a frame can't be corrected before it has been measured.
+- With a delay of d frames, the loop swings without end from a gain of 2 sin(π / (4d − 2)). A gain
+  passes the delay stability check if it's at most 80% of that, rounded down to thousandths. The
+  margin allows for a sensor that reads too strongly by anything less than 25%.
 - Speeds and gains may be in any order, and one that's repeated is tried once. A tie goes to the
   lower speed, and then the lower gain.
 - A gain that fails the stability check isn't simulated.
-- The mirror starts flat. The first quarter of a run lets the loop settle, and blur is the mean of
-  256 snapshots from the rest. Every setting meets the same air.
+- The mirror starts flat. Every setting is judged after the same first quarter of the run, settled or
+  not, and its blur is the mean of 256 snapshots from the rest. Every setting meets the same air.
 - The report says if the best speed or gain is at an end of those that were tried, unless it was the
   only one listed or no higher gain would pass the check.
 - It also says if the best setting is too slow to settle in the run, which means that a thousandth of
   the flat start's error is left at some time after the first quarter. With no recommendation, it
   says that of any setting whose noise and detail alone would beat a flat mirror.
+- Dead actuators, running out of travel and what the sensor is too coarse to read all count as the
+  mirror's detail.
+- A mirror that's far finer than its sensor is simulated, however long that takes.
 - A dead actuator is stuck at flat. Its neighbors aren't driven harder to make up for it, or for one
   that's at the end of its travel.
 - The one mirror corrects tilt too, out of the same travel.

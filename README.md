@@ -68,6 +68,10 @@ The parts add up as squares, and the percents are shares of that sum.
 - **Noise** is what photon and read noise add to the blur of the same loop without them.
 - **Lag** is the rest. It comes from the delay, the length of a frame and a gentle gain.
 
+Every setting is judged after the same first quarter of the run. So in almost still air, a gentle gain
+can lose unfairly, because it hasn't yet settled, and the report doesn't warn of that. The remedy is a
+longer run, with `--seconds`.
+
 The air is frozen von Kármán turbulence, the sensor is linear with Gaussian centroid noise, and the
 loop is a pseudo-open-loop integrator. There's no sky background, scintillation or vibration, and the
 target is the guide star itself. So expect a real telescope to do somewhat worse, above all with only
