@@ -31,6 +31,16 @@ test "it exits with 1 if it has nothing to recommend" with scenarios {
   })
 }
 
+test "it recommends no speed at which the sensor would see no spot" with scenarios {
+  // This star gives a lenslet 47 photons in a second, and the slowest speed is 200 Hz.
+  faint = small_json.replace(`"magnitude": 11`, `"magnitude": 18`)
+  with_tool(() => {
+    result = run_command("- --seconds 0.2", input: faint.replace(`, "read_noise_e": 1`, ""))
+    expect result.stdout.lines()[0] == "No recommendation: the star is too faint for every speed."
+    expect result.exit_code == 1 and not result.stdout.contains("Strehl")
+  })
+}
+
 test "it says so if the run ends before the loop could correct anything" with scenarios {
   with_tool(() => {
     result = run_changed(

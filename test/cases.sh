@@ -1,0 +1,85 @@
+#!/bin/sh
+# Checks the whole report of the built program, $PROGRAM, on the owner's variations of the example.
+set -eu
+
+example=$(dirname "$0")/../examples/paranal.json
+
+# Takes an exit code and a sed script that changes the example, and reads the expected report.
+check() {
+  code=0
+  sed "$2" "$example" | "$PROGRAM" - > printed || code=$?
+  diff - printed
+  [ "$code" = "$1" ] || { echo "exited with $code and not $1, after: $2"; exit 1; }
+}
+
+no_read_noise='s/"read_noise_e": 0.5/"read_noise_e": 0/'
+speeds='\[100, 250, 500, 1000, 2000\]'
+
+# A faint star loses its faster speeds.
+check 0 "s/12.0/16/; $no_read_noise" <<'REPORT'
+Run the loop at 250 Hz with a gain of 0.2.
+
+That leaves 362 nm rms of the air's 925 nm, for a Strehl ratio of 0.34 at 2200 nm.
+  lag            238 nm  43%  ######################
+  noise          235 nm  42%  #####################
+  mirror detail  140 nm  15%  ########
+
+The best gain at each speed (photons for each lenslet and frame, blur in nm rms):
+ Hz  photons  gain  blur  lag  noise  detail  Strehl
+100      3.0  0.35   439  354    218     140    0.21
+250      1.2   0.2   362  238    235     140    0.34  <- best
+
+With a delay of 2 frames, the loop runs away at a gain of 1, and gains up to 0.8 pass the check.
+Gains that fail it weren't tried: 0.9, 1, 1.2, 1.4, 1.6.
+The sensor's least photon count is 1, which this star gives up to 298 Hz. Faster speeds weren't tried: 500, 1000, 2000.
+Dead actuators or limited travel raise the mirror's detail from 137 to 140 nm.
+The best speed is the highest that was tried, so a higher one may do better.
+
+Simulated 2 s with seed 1: r0 is 12.6 cm, and the sensor has 204 lit lenslets.
+REPORT
+
+# The top speed itself is tried, and nothing higher is suggested.
+check 0 "s/12.0/16/; $no_read_noise; s/$speeds/[299, 298, 100, 2000, 299]/" <<'REPORT'
+Run the loop at 298 Hz with a gain of 0.15.
+
+That leaves 356 nm rms of the air's 925 nm, for a Strehl ratio of 0.36 at 2200 nm.
+  lag            249 nm  49%  #########################
+  noise          212 nm  36%  ##################
+  mirror detail  140 nm  15%  ########
+
+The best gain at each speed (photons for each lenslet and frame, blur in nm rms):
+ Hz  photons  gain  blur  lag  noise  detail  Strehl
+100      3.0  0.35   439  354    218     140    0.21
+298      1.0  0.15   356  249    212     140    0.36  <- best
+
+With a delay of 2 frames, the loop runs away at a gain of 1, and gains up to 0.8 pass the check.
+Gains that fail it weren't tried: 0.9, 1, 1.2, 1.4, 1.6.
+The sensor's least photon count is 1, which this star gives up to 298 Hz. Faster speeds weren't tried: 299, 2000.
+Dead actuators or limited travel raise the mirror's detail from 137 to 140 nm.
+
+Simulated 2 s with seed 1: r0 is 12.6 cm, and the sensor has 204 lit lenslets.
+REPORT
+
+# A fainter star loses every speed.
+check 1 "s/12.0/18/; $no_read_noise" <<'REPORT'
+No recommendation: the star is too faint for every speed.
+
+With a delay of 2 frames, the loop runs away at a gain of 1, and gains up to 0.8 pass the check.
+Gains that fail it weren't tried: 0.9, 1, 1.2, 1.4, 1.6.
+The sensor's least photon count is 1, which this star gives up to 47 Hz. Faster speeds weren't tried: 100, 250, 500, 1000, 2000.
+Dead actuators or limited travel raise the mirror's detail from 137 to 140 nm.
+
+Simulated 2 s with seed 1: r0 is 12.6 cm, and the sensor has 204 lit lenslets.
+REPORT
+
+# If no gain passes either, the first line is about the gains.
+check 1 "s/12.0/18/; s/$speeds/&, \"gains\": [0.9]/" <<'REPORT'
+No recommendation: no gain passes the delay stability check.
+
+With a delay of 2 frames, the loop runs away at a gain of 1, and gains up to 0.8 pass the check.
+Gains that fail it weren't tried: 0.9.
+The sensor's least photon count is 1, which this star gives up to 47 Hz. Faster speeds weren't tried: 100, 250, 500, 1000, 2000.
+Dead actuators or limited travel raise the mirror's detail from 137 to 140 nm.
+
+Simulated 2 s with seed 1: r0 is 12.6 cm, and the sensor has 204 lit lenslets.
+REPORT
