@@ -139,6 +139,13 @@ pub fn advise(night: Night, run: Run) -> Advice {
     }
   }
 
+  // A speed that gives a lenslet fewer photons than the sensor's least is never recommended.
+  claim if Rig.new(night, run) returns stated_rig {
+    if succeeds and result.recommended is some(best) {
+      stated_rig.sensor.photons(1.0) / F64(best.speed) >= night.sensor.min_photons
+    }
+  }
+
   // A gain that fails the delay stability check is never recommended.
   claim if succeeds and result.recommended is some(best) { is_stable(best.gain, stated_delay) }
 

@@ -55,11 +55,13 @@ pub data SensorLayout {
   lenslets_across: LensletCount,
   throughput: Throughput = 0.3,   // the share of the star's light that ends up detected
   read_noise_e: ReadNoise = 0.0,  // in electrons for each pixel and frame
+  min_photons: MinPhotons = 1.0,  // the least that a fully lit lenslet must detect in a frame
 }
 
 pub type LensletCount = Int where 1 <= it <= 128
 pub type Throughput = F64 where 0.0001 <= it <= 1.0
 pub type ReadNoise = F64 where 0.0 <= it <= 1000.0
+pub type MinPhotons = F64 where 0.0 <= it <= 1000.0
 
 // A square grid of actuators, whose outer rows and columns touch the opening's rim.
 pub data MirrorLayout {

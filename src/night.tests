@@ -17,6 +17,7 @@ test "the example is read" {
 test "what's left out has a default" {
   tonight = small_night()
   expect tonight.atmosphere.outer_scale_m == 25.0 and tonight.sensor.throughput == 0.3
+  expect tonight.sensor.min_photons == 1.0
 }
 
 test "dead actuators are counted from 1, row by row, and may be repeated" {
@@ -46,6 +47,10 @@ test "a mistake is refused, with its place" {
     == `"atmosphere.layers[0].wind_m_s": must be 0.0 to 500.0`
   expect complaint(`"obstruction_m": 0.4`, `"obstruction_m": 2`)
     == `"telescope": obstruction_m can be at most 90% of diameter_m`
+  expect complaint(`"read_noise_e": 1`, `"min_photons": -1`)
+    == `"sensor.min_photons": must be 0.0 to 1000.0`
+  expect complaint(`"read_noise_e": 1`, `"min_photons": 1000.5`)
+    == `"sensor.min_photons": must be 0.0 to 1000.0`
   expect complaint("[200, 500]", "[]") == `"loop.speeds_hz": needs at least one speed`
   expect complaint("[0.2, 0.5]", "[0.2, 0]") == `"loop.gains[1]": must be 0.001 to 100.0`
   expect complaint("0.8", "1e999") == `"atmosphere.seeing_arcsec": is out of range`

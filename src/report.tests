@@ -163,6 +163,39 @@ test "a night that any stable loop would sharpen isn't given up on for want of t
   expect report.starts_with("Run the loop") or report.contains(too_short)
 }
 
+type Tenths = Int where 0 <= it <= 100
+
+test "a speed is in the table if it has enough photons, and is otherwise named as left out" (
+  faintness: Tenths,
+  least: Tenths,
+  listed: [Hundredths; 4],
+) {
+  var tonight = small_night()
+  tonight.guide_star.magnitude = 12.01 + F64(faintness) / 10.0
+  tonight.sensor.min_photons = F64(least) / 10.0
+  speeds_hz: List<night.Speed> = listed.map(hundredths => 3 * hundredths)
+  lines = brief_report(tonight, Control { delay_frames: 2, speeds_hz, gains: [0.3] })
+    .lines()
+    .map(line => copy line.trim())
+
+  // A lenslet has a quarter of a square meter, and detects 30% of the light.
+  in_a_second = 0.25 * 0.3 * (10.0).pow(10.0 - tonight.guide_star.magnitude / 2.5)
+  top = (in_a_second / tonight.sensor.min_photons).floor()
+  var left_out = List<Text>()
+  for speed in 1..=300 {
+    is_listed = speeds_hz.has(speed)
+    expect lines.any(line => line.starts_with("{speed} ")) == (is_listed and F64(speed) <= top)
+    if is_listed and F64(speed) > top { left_out.push("{speed}") }
+  }
+
+  remark = "The sensor's least photon count is {tonight.sensor.min_photons}, which this star gives "
+    + "up to {top} Hz. Faster speeds weren't tried: {left_out.join(", ")}."
+  expect lines.filter(line => line.starts_with("The sensor's"))
+    == if left_out.is_empty() { [] } else { [remark] }
+  expect (lines[0] == "No recommendation: the star is too faint for every speed.")
+    == speeds_hz.all(speed => F64(speed) > top)
+}
+
 test "a longer run isn't suggested if noise or the mirror is why no setting helps" {
   (before, after) =
     each((`"magnitude": 11`, `"magnitude": 22`), (`"travel_um": 5`, `"travel_um": 0`))
