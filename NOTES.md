@@ -1,20 +1,18 @@
 # Notes
 
 ## Open questions about the spec
-- **Is there a least number of photons for a frame?** There's none now. The sensor stays linear however
-  faint the star, so with no read noise, which is the default, the fastest speed tends to win. The
-  example at magnitude 16 with no read noise gets 2000 Hz, at 0.1 photons for each lenslet and frame,
-  where a real sensor would see no spot. The alternative is to warn of such speeds, or leave them out.
+None.
 
 ## Rules that must always hold
 1. A correction uses only measurements that are at least the stated number of frames old.
 2. A dead actuator never moves.
 3. No actuator goes beyond its travel.
 4. A gain that fails the delay stability check is never recommended.
-5. The recommendation is the sharpest stable setting that was tried, and is better than leaving the
-   mirror flat.
-6. Lag, noise and detail add up to the blur that's left, and none is negative.
-7. The same file and seed give the same answer.
+5. A speed that gives a lenslet fewer photons than the sensor's least is never recommended.
+6. Every listed speed with enough photons is tried with every listed gain that passes. The
+   recommendation is the sharpest of those, and is better than leaving the mirror flat.
+7. Lag, noise and detail add up to the blur that's left, and none is negative.
+8. The same file and seed give the same answer.
 
 ## Other rules
 - A measurement's age is counted by frame number. With a delay of 2, what the sensor collects during
@@ -26,10 +24,12 @@
 - Speeds and gains may be in any order, and one that's repeated is tried once. A tie goes to the
   lower speed, and then the lower gain.
 - A gain that fails the stability check isn't simulated.
+- The top speed is given as 0 Hz if even 1 Hz has too few photons.
+- If no gain passes and the star is too faint for every speed too, the first line blames the gains.
 - The mirror starts flat. Every setting is judged after the same first quarter of the run, settled or
   not, and its blur is the mean of 256 snapshots from the rest. Every setting meets the same air.
 - The report says if the best speed or gain is at an end of those that were tried, unless it was the
-  only one listed or no higher gain would pass the check.
+  only one listed, or is the top speed or the highest gain that passes.
 - It also says if the best setting is too slow to settle in the run, which means that a thousandth of
   the flat start's error is left at some time after the first quarter. With no recommendation, it
   says that of any setting whose noise and detail alone would beat a flat mirror.

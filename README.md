@@ -33,8 +33,8 @@ That prints:
 
 `--seed N` chooses other air and noise, `--seconds N` simulates for longer than 2 s, and `--all`
 lists every setting. The file `-` is standard input. It exits with 0 if it recommends a setting, 1
-if none is both stable and better than a flat mirror, 2 for a mistake in the input, and 3 if it
-couldn't write its output.
+if none is stable, has enough photons and beats a flat mirror, 2 for a mistake in the input, and 3 if
+it couldn't write its output.
 
 On four cores, the example takes about a second. With 40 lenslets across and a mirror to match it
 takes 7 s, and with 128, the most allowed, two minutes and 700 MB. A mirror that's far finer than its
@@ -55,12 +55,17 @@ Copy [examples/paranal.json](examples/paranal.json). A field without a default i
 | `sensor` | `lenslets_across` | | A square Shack-Hartmann grid. Lenslets that are at least half lit are used |
 | | `throughput` | 0.3 | The share of the star's light that's detected |
 | | `read_noise_e` | 0 | Electrons for each pixel and frame |
+| | `min_photons` | 1 | The least that a fully lit lenslet must detect in a frame, from 0 to 1000 |
 | `mirror` | `actuators_across` | | A square grid from rim to rim, which needn't match the sensor's |
 | | `travel_um` | | How far the surface can move to either side of flat |
 | | `dead` | none | Each has a `row` and a `column`, from 1 at the northwest corner |
 | `loop` | `delay_frames` | | From the frame that's measured to the first that it corrects, so at least 1 |
 | | `speeds_hz` | | The frame rates to try |
 | | `gains` | 0.01 to 1.6 | The gains to try |
+
+The star's top speed is the highest whole number of Hz at which the table's photon count, before
+rounding, is at least `min_photons`. Faster speeds aren't tried, and the report names them and the top
+speed. With a `min_photons` of 0 there's no top speed.
 
 ## Reading the blur
 The parts add up as squares, and the percents are shares of that sum.
@@ -84,10 +89,12 @@ Proved, for every night that the file allows and every run that finishes:
 - **The delay.** The loop leaves the mirror alone until a measurement is as many frames old as its
   delay, and from then on corrects it by just the measurement of that age. Nothing that the sensor
   reads later has any effect on that frame.
-- **The trials.** Every stated speed is tried once with every stated gain that passes the stability
-  check, and nothing else is. Each blur is that of a plain loop with the speed and gain that it's
-  labeled with. That loop starts flat, has the stated delay, travel and dead actuators, and gets each
-  frame's own reading in turn. So a trial doesn't depend on what else is tried.
+- **The trials.** Every stated speed that has enough photons is tried once with every stated gain
+  that passes the stability check, and nothing else is. Each blur is that of a plain loop with the
+  speed and gain that it's labeled with. That loop starts flat, has the stated delay, travel and dead
+  actuators, and gets each frame's own reading in turn. So a trial doesn't depend on what else is tried.
+- **The photons.** A speed that gives a fully lit lenslet fewer than `min_photons` is never tried or
+  recommended. Working out how many it detects in a second is only tested.
 - **Stability.** A recommended gain passes the check for the stated delay. A gain that passes is at
   most 80% of the textbook's runaway gain, give or take 1e-9, and one that's a thousandth or more
   below that always passes.

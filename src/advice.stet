@@ -1,6 +1,7 @@
 // Tries the night's settings, and chooses one.
 import ./blur { Variance }
 import ./night { Night, Speed }
+import ./sensor { has_enough_photons }
 import ./simulation { Baselines, Rig, Run, Trial }
 import ./stability { Delay, Gain, is_stable, textbook_limit }
 
@@ -8,6 +9,7 @@ pub data Advice {
   recommended: Trial?,
   trials: List<Trial>,  // in order of speed, and then of gain
   unstable_gains: List<Gain>,
+  starved_speeds: List<Speed>,  // those that give a lenslet too few photons, rising
   baselines: Baselines,
   lenslet_count: Size,
   photon_rate: F64,  // in a second, behind a lenslet that's fully lit
@@ -69,6 +71,19 @@ fn distinct_gains(gains: [Gain]) -> List<Gain> {
   distinct
 }
 
+fn distinct_speeds(speeds: [Speed]) -> List<Speed> {
+  claim every j in 0..result.size {
+    every i in 0..j { result[i] < result[j] }
+  }
+
+  claim every speed in speeds { result.has(speed) }
+  claim every speed in result { speeds.has(speed) }
+
+  var distinct = speeds.sorted()
+  distinct.dedup()
+  distinct
+}
+
 // Tries each of the speeds with each of the gains.
 fn try_settings(rig: Rig, speeds: [Speed], gains: [Gain], baselines: Baselines) -> List<Trial> {
   proved require is_rising(gains)
@@ -105,12 +120,15 @@ fn try_settings(rig: Rig, speeds: [Speed], gains: [Gain], baselines: Baselines) 
 pub fn advise(night: Night, run: Run) -> Advice {
   spec stated_delay = night.control.delay_frames
   spec control = night.control
+  spec stated_least = night.sensor.min_photons
 
-  // Every speed is tried with every stable gain.
+  // Every speed that has enough photons is tried with every stable gain.
   claim if succeeds {
     every speed in control.speeds_hz {
       every gain in control.gains {
-        if is_stable(gain, stated_delay) { is_tried(result.trials, speed, gain) }
+        if result.photon_rate / F64(speed) >= stated_least and is_stable(gain, stated_delay) {
+          is_tried(result.trials, speed, gain)
+        }
       }
     }
   }
@@ -119,6 +137,7 @@ pub fn advise(night: Night, run: Run) -> Advice {
   claim if succeeds {
     is_in_order(result.trials) and every trial in result.trials {
       control.speeds_hz.has(trial.speed)
+        and result.photon_rate / F64(trial.speed) >= stated_least
         and control.gains.has(trial.gain)
         and is_stable(trial.gain, stated_delay)
     }
@@ -132,6 +151,24 @@ pub fn advise(night: Night, run: Run) -> Advice {
     }
   }
 
+  // The speeds that were left out are those that don't have enough photons.
+  claim if succeeds {
+    every speed in result.starved_speeds {
+      control.speeds_hz.has(speed) and not (result.photon_rate / F64(speed) >= stated_least)
+    }
+  }
+
+  claim if succeeds {
+    every speed in control.speeds_hz {
+      result.photon_rate / F64(speed) >= stated_least or result.starved_speeds.has(speed)
+    }
+  }
+
+  // The photons are those that this night's sensor detects.
+  claim if Rig.new(night, run) returns stated_rig {
+    succeeds and identical(result.photon_rate, stated_rig.sensor.photons(1.0))
+  }
+
   // Each blur is that of a plain loop with the trial's setting, on the rig for this night and run.
   claim if Rig.new(night, run) returns stated_rig {
     succeeds and result.baselines == stated_rig.baselines() and every trial in result.trials {
@@ -142,7 +179,7 @@ pub fn advise(night: Night, run: Run) -> Advice {
   // A speed that gives a lenslet fewer photons than the sensor's least is never recommended.
   claim if Rig.new(night, run) returns stated_rig {
     if succeeds and result.recommended is some(best) {
-      stated_rig.sensor.photons(1.0) / F64(best.speed) >= night.sensor.min_photons
+      stated_rig.sensor.photons(1.0) / F64(best.speed) >= stated_least
     }
   }
 
@@ -178,21 +215,25 @@ pub fn advise(night: Night, run: Run) -> Advice {
   }
 
   delay = night.control.delay_frames
-  var speeds = night.control.speeds_hz.sorted()
-  speeds.dedup()
+  speeds = distinct_speeds(night.control.speeds_hz)
   gains = distinct_gains(night.control.gains)
 
   // The travel can keep an unstable loop's swings small, so its blur wouldn't give it away.
   stable_gains = gains.filter(gain => is_stable(gain, delay))
   rig = Rig.new(night, run)
   baselines = rig.baselines()
-  trials = try_settings(rig, speeds, stable_gains, baselines)
+
+  // The simulated sensor works however few photons it gets, so its blur wouldn't show a lost spot.
+  (photon_rate, least) = (rig.sensor.photons(1.0), night.sensor.min_photons)
+  usable_speeds = speeds.filter(speed => has_enough_photons(photon_rate, speed, least))
+  trials = try_settings(rig, usable_speeds, stable_gains, baselines)
   Advice {
     recommended: recommend(trials, delay, baselines.flat),
     trials,
     unstable_gains: gains.filter(gain => not is_stable(gain, delay)),
+    starved_speeds: speeds.filter(speed => not has_enough_photons(photon_rate, speed, least)),
     baselines,
     lenslet_count: rig.sensor.lenslets.cells.size,
-    photon_rate: rig.sensor.photons(1.0),
+    photon_rate,
   }
 }

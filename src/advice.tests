@@ -57,8 +57,10 @@ test "a bright star gets the fastest loop, a faint one a slower, and wind speeds
 }
 
 test "there's no advice if the star is too faint, the mirror can't move or no gain is stable" {
+  faint = Night { ..small_night(), guide_star: GuideStar { magnitude: 22.0 } }
   tonight = each(
-    Night { ..small_night(), guide_star: GuideStar { magnitude: 22.0 } },
+    faint,
+    Night { ..faint, sensor: SensorLayout { ..faint.sensor, min_photons: 0.0 } },
     Night { ..small_night(), mirror: MirrorLayout { actuators_across: 5, travel_um: 0.0 } },
     Night { ..small_night(), control: Control { delay_frames: 2, speeds_hz: [500], gains: [1.0] } },
   )
@@ -84,7 +86,7 @@ type FewLenslets = Int where 1 <= it <= 6
 type FewActuators = Int where 2 <= it <= 6
 
 test "any mix of extremes gives advice that's safe, or none" (
-  ends: [End; 9],
+  ends: [End; 10],
   lenslets_across: FewLenslets,
   actuators_across: FewActuators,
   delay_frames: Delay,
@@ -96,7 +98,7 @@ test "any mix of extremes gives advice that's safe, or none" (
     toward_deg: 45.0,
   }
 
-  tonight = Night {
+  var tonight = Night {
     telescope: Telescope { diameter_m: ends[2].of(0.1, 100.0) },
     atmosphere: Atmosphere {
       seeing_arcsec: ends[3].of(0.01, 20.0),
@@ -108,18 +110,26 @@ test "any mix of extremes gives advice that's safe, or none" (
       lenslets_across,
       throughput: ends[6].of(0.0001, 1.0),
       read_noise_e: ends[7].of(0.0, 1000.0),
+      min_photons: 0.0,
     },
     mirror: MirrorLayout { actuators_across, travel_um: ends[8].of(0.001, 1000.0) },
     control: Control { delay_frames, speeds_hz: [1, 1200], gains: [0.001, 0.5, 1.0, 100.0] },
   }
 
-  advice = advise(tonight, Run { seed, seconds: 0.1, snapshot_count: 4 })
+  run = Run { seed, seconds: 0.1, snapshot_count: 4 }
+  advice = advise(tonight, run)
 
   // At 1 Hz the run ends before any measurement is old enough to use.
   expect advice.trials[0].blur.total() == advice.baselines.flat
   if advice.recommended is some(best) {
     expect best.speed == 1200 and best.gain < stability.runaway_gain(delay_frames)
   }
+
+  // A least photon count takes trials away, and changes none of the rest.
+  tonight.sensor.min_photons = ends[9].of(5e-324, 1000.0)
+  expect advise(tonight, run).trials == advice.trials.filter(
+    each => advice.photon_rate / F64(each.speed) >= tonight.sensor.min_photons
+  )
 }
 
 test "a wind that's too slow to tell from none is treated as still air" {

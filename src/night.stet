@@ -82,7 +82,9 @@ pub type GridLine = Int where 1 <= it <= 129
 // The loop's delay, and the settings to try.
 pub data Control { delay_frames: Delay, speeds_hz: Speeds, gains: Gains = usual_gains }
 
-pub type Speed = Int where 1 <= it <= 100_000
+pub const max_speed = 100_000
+
+pub type Speed = Int where 1 <= it <= max_speed
 pub type Speeds = List<Speed> where not it.is_empty(), "needs at least one speed"
 pub type Gains = List<Gain> where not it.is_empty(), "needs at least one gain"
 

@@ -4,8 +4,9 @@ import ./advice { Advice }
 import ./air
 import ./blur { strehl_ratio }
 import ./night { Night }
+import ./sensor { has_enough_photons, top_speed }
 import ./simulation { Run, Trial }
-import ./stability { highest_gain, runaway_gain }
+import ./stability { highest_gain, is_stable, runaway_gain }
 
 // With `lists_all`, the table has every trial, and not just the best at each speed.
 pub fn text(night: Night, run: Run, advice: Advice, lists_all: Bool) -> Text {
@@ -21,7 +22,7 @@ pub fn text(night: Night, run: Run, advice: Advice, lists_all: Bool) -> Text {
     sections.push(instruction(best))
     sections.push(budget(night, advice, best))
   } else {
-    sections.push("No recommendation: {refusal(advice)}.\n")
+    sections.push("No recommendation: {refusal(night, advice)}.\n")
   }
 
   if not advice.trials.is_empty() { sections.push(trial_table(night, advice, lists_all)) }
@@ -35,8 +36,12 @@ fn instruction(best: Trial) -> Text {
   "Run the loop at {best.speed} Hz with a gain of {best.gain}.\n"
 }
 
-fn refusal(advice: Advice) -> Text {
-  if advice.trials.is_empty() { return "no gain passes the delay stability check" }
+fn refusal(night: Night, advice: Advice) -> Text {
+  if not night.control.gains.any(gain => is_stable(gain, night.control.delay_frames)) {
+    return "no gain passes the delay stability check"
+  }
+
+  if advice.trials.is_empty() { return "the star is too faint for every speed" }
   "no setting does better than a flat mirror, which leaves {rms(advice.baselines.flat)} nm rms"
 }
 
@@ -109,6 +114,15 @@ fn remarks(night: Night, advice: Advice) -> List<Text> {
     lines.push("Gains that fail it weren't tried: {gains}.")
   }
 
+  if not advice.starved_speeds.is_empty() {
+    least = night.sensor.min_photons
+    speeds = advice.starved_speeds.map(speed => "{speed}").join(", ")
+    lines.push(
+      "The sensor's least photon count is {least}, which this star gives up to "
+        + "{top_speed(advice.photon_rate, least)} Hz. Faster speeds weren't tried: {speeds}."
+    )
+  }
+
   (instant, unlimited) = (advice.baselines.instant, advice.baselines.unlimited)
   if instant > unlimited and rms(instant) != rms(unlimited) {
     lines.push(
@@ -137,9 +151,14 @@ fn cautions(night: Night, run: Run, advice: Advice) -> List<Text> {
 
   (first, last) = (advice.trials[0], advice.trials[advice.trials.size - 1])
   has_several_gains = first.gain < last.gain or not advice.unstable_gains.is_empty()
+  is_below_top_speed =
+    has_enough_photons(advice.photon_rate, best.speed + 1, night.sensor.min_photons)
   var lines = List<Text>()
   if first.speed == best.speed < last.speed { lines.push(at_edge("speed", "lowest", "lower")) }
-  if first.speed < best.speed == last.speed { lines.push(at_edge("speed", "highest", "higher")) }
+  if first.speed < best.speed == last.speed and is_below_top_speed {
+    lines.push(at_edge("speed", "highest", "higher"))
+  }
+
   if first.gain == best.gain < last.gain { lines.push(at_edge("gain", "lowest", "lower")) }
   if has_several_gains and best.gain == last.gain < highest_gain(delay) {
     lines.push(at_edge("gain", "highest", "higher"))

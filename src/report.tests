@@ -21,6 +21,7 @@ fn sample_advice() -> Advice {
       Trial { speed: 500, gain: 0.5, blur: Blur { lag: 100, noise: 5100, detail: 14_400 } },
     ],
     unstable_gains: [0.9, 1.0],
+    starved_speeds: [],
     baselines: Baselines { flat: 640_000, instant: 14_400, unlimited: 10_000 },
     lenslet_count: 12,
     photon_rate: 30_000.0,
@@ -64,7 +65,10 @@ test "without a recommendation, it says why and marks nothing as best" {
   expect report.lines()[0]
     == "No recommendation: no setting does better than a flat mirror, which leaves 800 nm rms."
   expect not report.contains("<- best")
-  expect text(small_night(), run, Advice { ..useless, trials: [] }, lists_all: false).lines()[0]
+
+  var unstable = small_night()
+  unstable.control.gains = useless.unstable_gains
+  expect text(unstable, run, Advice { ..useless, trials: [] }, lists_all: false).lines()[0]
     == "No recommendation: no gain passes the delay stability check."
 }
 
@@ -199,7 +203,8 @@ test "a speed is in the table if it has enough photons, and is otherwise named a
 test "a longer run isn't suggested if noise or the mirror is why no setting helps" {
   (before, after) =
     each((`"magnitude": 11`, `"magnitude": 22`), (`"travel_um": 5`, `"travel_um": 0`))
-  tonight = night.parse(small_json.replace(before, after))
+  var tonight = night.parse(small_json.replace(before, after))
+  tonight.sensor.min_photons = 0.0
   report = brief_report(tonight, Control { delay_frames: 2, speeds_hz: [500], gains: [0.1] })
   expect report.starts_with("No recommendation") and not report.contains(too_short)
 }

@@ -6,7 +6,7 @@
 import math { pi }
 import random
 import ./air { Field, Wave, radians_per_arcsec, seeing_wavelength_nm }
-import ./night { Night }
+import ./night { MinPhotons, Night, max_speed }
 import ./pupil { Grid }
 
 // The R band's middle, and the photons that a star of magnitude 0 sends in it, per m² and second.
@@ -48,6 +48,26 @@ pub fn Sensor.new(night: Night) -> Sensor {
 
 // Returns the mean count for one frame, behind a lenslet that's fully lit.
 pub fn Sensor.photons(self, exposure_s: F64) -> F64 { @photon_rate * exposure_s }
+
+// Whether a lenslet that detects `photon_rate` in a second gets the least that it needs in a frame.
+pub fn has_enough_photons(photon_rate: F64, speed: Int, least: MinPhotons) -> Bool {
+  photon_rate / F64(speed) >= least
+}
+
+// Returns the highest speed that has enough photons, of those that the file allows, or 0 if none
+// has. It searches, since `photon_rate / least` can round to the wrong side of a whole number.
+pub fn top_speed(photon_rate: F64, least: MinPhotons) -> Int {
+  claim result == 0 or photon_rate / F64(result) >= least
+  claim every speed in 1..=max_speed {
+    if photon_rate / F64(speed) >= least { speed <= result }
+  }
+
+  for speed in reverse 1..=max_speed {
+    if has_enough_photons(photon_rate, speed, least) { return speed }
+  }
+
+  0
+}
 
 // Returns the standard deviation of a slope that's measured from this many photons.
 fn Sensor.slope_error(self, photons: F64) -> F64 {

@@ -27,6 +27,27 @@ test "the photons are in proportion to the throughput" {
   expect Sensor.new(tonight).photons(0.001).is_near(150.0, 1e-9)
 }
 
+test top_speed {
+  298.6, 1.0   => 298
+  300.0, 1.0   => 300  // Exactly the least is enough.
+  0.9, 1.0     => 0
+  7.0, 0.07    => 100  // 7 / 0.07 rounds to just below 100.
+  1e-13, 0.0   => max_speed
+  1e16, 5e-324 => max_speed
+}
+
+test "the top speed divides those that have enough photons from those that don't" (
+  speed: night.Speed,
+  least: MinPhotons,
+) {
+  // This star is on the edge at this speed, so rounding decides.
+  photon_rate = least * F64(speed)
+  top = top_speed(photon_rate, least)
+  for near in max(speed - 2, 1)..=min(speed + 2, max_speed) {
+    expect has_enough_photons(photon_rate, near, least) == (near <= top)
+  }
+}
+
 test "the noise is that of a spot that's built photon by photon" {
   // A spot of 0.8" seeing through a 0.5 m lenslet is 0.805" wide, which is a rise of 1951 nm.
   var rng = random.new(1)

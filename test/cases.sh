@@ -83,3 +83,28 @@ Dead actuators or limited travel raise the mirror's detail from 137 to 140 nm.
 
 Simulated 2 s with seed 1: r0 is 12.6 cm, and the sensor has 204 lit lenslets.
 REPORT
+
+# With a least count of 0, it has no top speed.
+check 0 's/12.0/16/; s/"read_noise_e": 0.5/"read_noise_e": 0, "min_photons": 0/' <<'REPORT'
+Run the loop at 2000 Hz with a gain of 0.03.
+
+That leaves 323 nm rms of the air's 925 nm, for a Strehl ratio of 0.43 at 2200 nm.
+  lag            188 nm  34%  #################
+  noise          222 nm  47%  ########################
+  mirror detail  140 nm  19%  ##########
+
+The best gain at each speed (photons for each lenslet and frame, blur in nm rms):
+  Hz  photons  gain  blur  lag  noise  detail  Strehl
+ 100      3.0  0.35   439  354    218     140    0.21
+ 250      1.2   0.2   362  238    235     140    0.34
+ 500      0.6   0.1   340  224    215     140    0.39
+1000      0.3  0.05   332  218    209     140    0.41
+2000      0.1  0.03   323  188    222     140    0.43  <- best
+
+With a delay of 2 frames, the loop runs away at a gain of 1, and gains up to 0.8 pass the check.
+Gains that fail it weren't tried: 0.9, 1, 1.2, 1.4, 1.6.
+Dead actuators or limited travel raise the mirror's detail from 137 to 140 nm.
+The best speed is the highest that was tried, so a higher one may do better.
+
+Simulated 2 s with seed 1: r0 is 12.6 cm, and the sensor has 204 lit lenslets.
+REPORT
