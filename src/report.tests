@@ -83,6 +83,14 @@ test "a higher gain is suggested if the stability check leaves room for one" {
   ]
 }
 
+test "the one gain that passes, of several, gets the cautions on both sides" {
+  advice = Advice { ..only(500, 0.3), unstable_gains: [0.9, 1.0] }
+  expect cautions(small_night(), run, advice) == [
+    "The best gain is the lowest that was tried, so a lower one may do better.",
+    "The best gain is the highest that was tried, so a higher one may do better.",
+  ]
+}
+
 type Hundredths = Int where 1 <= it <= 100
 type ShortDelay = Int where 1 <= it <= 5
 
