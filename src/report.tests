@@ -113,6 +113,46 @@ test "given a choice of gains, the report says if the search stopped short of th
     == (had_choice and has_room and passes.all(gain => gain <= best.gain))
 }
 
+// Few values, so that lists often have repeats, and meet their limits.
+type Step = Int where 1 <= it <= 5
+
+test "speeds and gains get a caution at each end of those tried where there's room beyond" (
+  speed_steps: [Step; 3],
+  gain_steps: [Step; 3],
+  top_step: Step,
+) {
+  // The star gives 29,858 photons in a second, and gains up to 0.8 pass the check.
+  var tonight = small_night()
+  top = 100 + top_step
+  tonight.sensor.min_photons = 29_858.0 / (F64(top) + 0.5)
+  tonight.control.speeds_hz = speed_steps.map(step => 100 + step)
+  tonight.control.gains = gain_steps.map(step => F64(step) / 5.0)
+  tuned = advice.advise(tonight, Run { seed: 1, seconds: 0.1, snapshot_count: 1 })
+  for best in tuned.trials {
+    var expected = List<Text>()
+    for (setting, listed, value, limit) in [
+      ("speed", tonight.control.speeds_hz.map(speed => F64(speed)), F64(best.speed), F64(top)),
+      ("gain", tonight.control.gains.map(gain => F64(gain)), F64(best.gain), 0.8),
+    ] {
+      if listed.all(other => other == value) { continue }
+      if not listed.any(other => other < value) {
+        expected.push(
+          "The best {setting} is the lowest that was tried, so a lower one may do better."
+        )
+      }
+
+      if value < limit and not listed.any(other => value < other <= limit) {
+        expected.push(
+          "The best {setting} is the highest that was tried, so a higher one may do better."
+        )
+      }
+    }
+
+    expect cautions(tonight, Run { ..run, seconds: 60.0 }, Advice { ..tuned, recommended: best })
+      == expected
+  }
+}
+
 test "a setting that's listed alone gets no caution, unless the run is too short for it" {
   advice = Advice { ..sample_advice(), trials: [sample_advice().trials[2]], unstable_gains: [] }
   expect cautions(small_night(), run, advice) == []
