@@ -28,8 +28,10 @@ None.
 - If no gain passes and the star is too faint for every speed too, the first line blames the gains.
 - The mirror starts flat. Every setting is judged after the same first quarter of the run, settled or
   not, and its blur is the mean of 256 snapshots from the rest. Every setting meets the same air.
-- The report says if the best speed or gain is at an end of those that were tried, unless it was the
-  only one listed, or is the top speed or the highest gain that passes.
+- Speeds and gains get cautions by one rule. If two or more different values were listed, the report
+  says that a lower one may do better if the best is the lowest tried. It says that a higher one may if
+  the best is the highest tried and is below its limit, which is the top speed or the highest gain that
+  passes. So a lone survivor can get both.
 - It also says if the best setting is too slow to settle in the run, which means that a thousandth of
   the flat start's error is left at some time after the first quarter. With no recommendation, it
   says that of any setting whose noise and detail alone would beat a flat mirror.

@@ -150,22 +150,43 @@ fn cautions(night: Night, run: Run, advice: Advice) -> List<Text> {
   }
 
   (first, last) = (advice.trials[0], advice.trials[advice.trials.size - 1])
-  has_several_gains = first.gain < last.gain or not advice.unstable_gains.is_empty()
-  is_below_top_speed =
-    has_enough_photons(advice.photon_rate, best.speed + 1, night.sensor.min_photons)
-  var lines = List<Text>()
-  if first.speed == best.speed < last.speed { lines.push(at_edge("speed", "lowest", "lower")) }
-  if first.speed < best.speed == last.speed and is_below_top_speed {
-    lines.push(at_edge("speed", "highest", "higher"))
+  speed = Standing {
+    is_lowest: best.speed == first.speed,
+    is_highest: best.speed == last.speed,
+    had_others: first.speed < last.speed or not advice.starved_speeds.is_empty(),
+    is_below_limit: has_enough_photons(
+      advice.photon_rate,
+      best.speed + 1,
+      night.sensor.min_photons,
+    ),
   }
 
-  if first.gain == best.gain < last.gain { lines.push(at_edge("gain", "lowest", "lower")) }
-  if has_several_gains and best.gain == last.gain < highest_gain(delay) {
-    lines.push(at_edge("gain", "highest", "higher"))
+  gain = Standing {
+    is_lowest: best.gain == first.gain,
+    is_highest: best.gain == last.gain,
+    had_others: first.gain < last.gain or not advice.unstable_gains.is_empty(),
+    is_below_limit: best.gain < highest_gain(delay),
   }
 
+  var lines = speed.cautions("speed") + gain.cautions("gain")
   if not best.has_settled(delay, run) { lines.push(unsettled) }
 
+  lines
+}
+
+// Where the best speed or gain stands among the others.
+data Standing {
+  is_lowest: Bool,       // of those that were tried
+  is_highest: Bool,      // of those that were tried
+  had_others: Bool,      // whether a different value was listed, even if it was left out
+  is_below_limit: Bool,  // which is the top speed, or the highest gain that passes
+}
+
+fn Standing.cautions(self, setting: Str) -> List<Text> {
+  var lines = List<Text>()
+  if not @had_others { return lines }
+  if @is_lowest { lines.push(at_edge(setting, "lowest", "lower")) }
+  if @is_highest and @is_below_limit { lines.push(at_edge(setting, "highest", "higher")) }
   lines
 }
 
