@@ -77,3 +77,20 @@ test "it exits with 3 if its report is lost" with scenarios {
     expect tool.stderr().starts_with("mirrortune: the output is incomplete: ")
   })
 }
+
+test "it prints its help and exits with 0" with scenarios {
+  help = """
+    usage: mirrortune [options] NIGHT
+    Recommends an adaptive optics loop's speed and gain for tonight's wind and guide star.
+      NIGHT        a JSON file that describes the night and the instrument
+      --seed N     chooses the air and the noise (1 by default)
+      --seconds N  how long to simulate each setting (0.1 to 3600.0) (2 by default)
+      --all        list every setting, and not just the best at each speed
+      -h, --help
+
+    """
+  with_tool(() => {
+    expect run_command("--help") == CommandResult { stdout: help }
+    expect run_command("night.json -h") == CommandResult { stdout: help }
+  })
+}
