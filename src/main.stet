@@ -56,6 +56,11 @@ fn main() -> u8 {
     or (cli.read failed and cli.report returned result)
     or (result == 2 and has_bad_input())
 
+  // Whatever is printed, it exits with 3 just if that was lost. Console can't report a loss, so
+  // nothing may print through it, even in a library.
+  claim (result == 3) == io.write_stdout failed
+  claim Console.print never called and Console.line never called
+
   // The report is printed once at most, and nothing else is but the help.
   claim io.write_stdout.calls.size <= 1
   claim never uses Stdout except [io.write_stdout, cli.read, cli.report]
