@@ -106,7 +106,8 @@ Proved, for every night that the file allows and every run that finishes:
 - **The report.** It's the one for the night that was read, with the stated options, and nothing else
   goes to standard output but the help. Its first line is the instruction for the recommended setting,
   or says that there's none, and the exit code agrees. Once the options are accepted, a run ends without
-  advice only if its file can't be read, is refused or lights no lenslet, and then it exits with 2.
+  advice only if its file can't be read, is refused or lights no lenslet, and then it exits with 2. It
+  exits with 3 if the report or the help couldn't be written, and not otherwise.
 
 Checked on every run, which stops with a panic if one fails:
 - No part of the blur is negative, every correction is a number, and no snapshot is left out.
@@ -122,7 +123,7 @@ Only tested, since this is where the proofs stop:
 - The physics, against the laws of Kolmogorov and von Kármán and the textbook's fitting error and
   noise formulas. It hasn't been compared with a real telescope.
 - Reading the file and the options, the report's wording, numbers and cautions, and that a seed
-  repeats. A script checks the example above.
+  repeats. Scripts check the example above, and variations of it.
 - That a run finishes without a panic, on nights at the ends of the ranges and at the largest size.
 
 The proofs take the standard library's claims as given, and that work on several cores has a plain

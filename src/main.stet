@@ -21,6 +21,14 @@ fn complain(exit_code: u8, message: Str) -> u8 {
   io.report(exit_code, "mirrortune: {system.unquoted_line(message)}")
 }
 
+// Returns `exit_code`, or 3 if the text was lost.
+fn print(text: Str, exit_code: u8) -> u8 {
+  io.write_stdout(text) catch e { return complain(3, "the output is incomplete: {e}") }
+  exit_code
+}
+
+fn help_text(request: cli.Error) -> Text { request.help.map(line => "{line}\n").join("") }
+
 spec fn has_bad_input() -> Bool {
   io.reader_or_stdin failed
     or io.Reader.read_all failed
@@ -30,15 +38,18 @@ spec fn has_bad_input() -> Bool {
 
 fn main() -> u8 {
   // What's printed is the report on the advice for the night that was read, with the stated
-  // options.
+  // options, or else the help that was asked for.
   claim before io.write_stdout(printed) {
-    any cli.read<Options>(_, _, _, _, _) returned options {
-      any night.parse(parsed) returned tonight {
-        run = Run { seed: options.seed, seconds: options.seconds }
-        printed == report.text(tonight, run, advice.advise(tonight, run), options.all).bytes
-          and any io.Reader.read_all(_) returned source { parsed == source }
-      }
+    any cli.read<Options>(_, _, _, _, _) failed request {
+      request.reason is :help and printed == help_text(request).bytes
     }
+      or any cli.read<Options>(_, _, _, _, _) returned options {
+        any night.parse(parsed) returned tonight {
+          run = Run { seed: options.seed, seconds: options.seconds }
+          printed == report.text(tonight, run, advice.advise(tonight, run), options.all).bytes
+            and any io.Reader.read_all(_) returned source { parsed == source }
+        }
+      }
   }
 
   // Once there's advice, the exit code says whether it recommends anything, or that output was
@@ -54,6 +65,7 @@ fn main() -> u8 {
   // Otherwise it has only answered its command line, or it exits with 2 for a mistake in the input.
   claim advice.advise returned _
     or (cli.read failed and cli.report returned result)
+    or (cli.read failed and result == if io.write_stdout returned _ { 0 } else { 3 })
     or (result == 2 and has_bad_input())
 
   // Whatever is printed, it exits with 3 just if that was lost. Console can't report a loss, so
@@ -61,11 +73,14 @@ fn main() -> u8 {
   claim (result == 3) == io.write_stdout failed
   claim Console.print never called and Console.line never called
 
-  // The report is printed once at most, and nothing else is but the help.
+  // It prints once at most. The library could only print through Console, which is ruled out above.
   claim io.write_stdout.calls.size <= 1
   claim never uses Stdout except [io.write_stdout, cli.read, cli.report]
 
-  options = cli.read<Options>("mirrortune") catch e { return cli.report(e) }
+  options = cli.read<Options>("mirrortune", prints_help: false) catch e {
+    return if e.reason is :help { print(help_text(e), 0) } else { cli.report(e) }
+  }
+
   source = io.reader_or_stdin(options.night.path()).read_all() catch e { return complain(2, "{e}") }
 
   tonight = night.parse(source) catch e { return complain(2, "{options.night.text()}: {e}") }
@@ -74,9 +89,6 @@ fn main() -> u8 {
     return complain(2, "no lenslet is half lit: use more lenslets, or a smaller obstruction")
   }
 
-  io.write_stdout(report.text(tonight, run, tuned, options.all)) catch e {
-    return complain(3, "the output is incomplete: {e}")
-  }
-
-  if tuned.recommended is none { 1 } else { 0 }
+  exit_code: u8 = if tuned.recommended is none { 1 } else { 0 }
+  print(report.text(tonight, run, tuned, options.all), exit_code)
 }
