@@ -32,7 +32,7 @@ That prints:
     Simulated 2 s with seed 1: r0 is 12.6 cm, and the sensor has 204 lit lenslets.
 
 `--seed N` chooses other air and noise, `--seconds N` simulates for longer than 2 s, and `--all`
-lists every setting. The file `-` is standard input. It exits with 0 if it recommends a setting, 1
+lists every setting tried. The file `-` is standard input. It exits with 0 if it recommends a setting, 1
 if none is stable, has enough photons and beats a flat mirror, 2 for a mistake in the input, and 3 if
 it couldn't write its output.
 
@@ -100,7 +100,7 @@ Proved, for every night that the file allows and every run that finishes:
   below that always passes.
 - **The choice.** The recommended setting beats a flat mirror, no setting that was tried beats it,
   and a tie goes to the lower speed and then the lower gain. There's a recommendation whenever a
-  stable setting beats a flat mirror.
+  setting that was tried beats a flat mirror.
 - **The blur's parts.** Lag, noise and detail add up to the loop's blur, and their percents add up
   to 100. Noise is all that the loop leaves beyond a plain loop with the same setting and no noise.
 - **The report.** It's the one for the night that was read, with the stated options, and nothing else
