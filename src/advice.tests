@@ -5,7 +5,7 @@ import ./samples { small_json, small_night }
 const short_run = Run { seed: 1, seconds: 0.5, snapshot_count: 32 }
 
 fn trial(speed: night.Speed, gain: Gain, lag: Variance) -> Trial {
-  Trial { speed, gain, blur: Blur { lag, noise: 0, detail: 0 } }
+  Trial { speed, gain, blur: Blur { lag, noise: 0, offset: 0, detail: 0 } }
 }
 
 fn with_wind(wind_m_s: Str) -> Night {

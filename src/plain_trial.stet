@@ -47,7 +47,7 @@ pub spec fn Rig.plain_blur(self, speed: Speed, gain: Gain, baselines: Baselines)
   quiet = @plain_loop(speed, gain, :quiet)
   (plus, minus) = (@plain_loop(speed, gain, :plus), @plain_loop(speed, gain, :minus))
   (quiet_sum, noisy_sum) = @plain_sums(speed, quiet, plus, minus, @snapshots.size)
-  Blur.divide(@average(noisy_sum), @average(quiet_sum), baselines.instant)
+  Blur.divide(@average(noisy_sum), @average(quiet_sum), @average(quiet_sum), baselines.instant)
 }
 
 // Whether a frame holds the readings that belong to its number.

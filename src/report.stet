@@ -56,7 +56,7 @@ fn budget(night: Night, advice: Advice, best: Trial) -> Text {
   blur = best.blur
   summary = "That leaves {rms(blur.total())} nm rms of the air's {rms(advice.baselines.flat)} nm, "
     + "for a Strehl ratio of {strehl(night, best)} at {night.telescope.science_wavelength_nm} nm.\n"
-  (lag, noise, detail) = blur.percents() else return summary
+  (lag, noise, _, detail) = blur.percents() else return summary
   rows = [
     budget_row("lag", blur.lag, lag),
     budget_row("noise", blur.noise, noise),

@@ -11,14 +11,31 @@ const too_short =
   "The run is too short for so slow a loop to settle, which adds lag. Raise --seconds."
 
 fn sample_advice() -> Advice {
-  best = Trial { speed: 500, gain: 0.2, blur: Blur { lag: 900, noise: 1600, detail: 14_400 } }
+  best = Trial {
+    speed: 500,
+    gain: 0.2,
+    blur: Blur { lag: 900, noise: 1600, offset: 0, detail: 14_400 },
+  }
+
   Advice {
     recommended: best,
     trials: [
-      Trial { speed: 200, gain: 0.2, blur: Blur { lag: 25_600, noise: 0, detail: 14_400 } },
-      Trial { speed: 200, gain: 0.5, blur: Blur { lag: 6400, noise: 1700, detail: 14_400 } },
+      Trial {
+        speed: 200,
+        gain: 0.2,
+        blur: Blur { lag: 25_600, noise: 0, offset: 0, detail: 14_400 },
+      },
+      Trial {
+        speed: 200,
+        gain: 0.5,
+        blur: Blur { lag: 6400, noise: 1700, offset: 0, detail: 14_400 },
+      },
       best,
-      Trial { speed: 500, gain: 0.5, blur: Blur { lag: 100, noise: 5100, detail: 14_400 } },
+      Trial {
+        speed: 500,
+        gain: 0.5,
+        blur: Blur { lag: 100, noise: 5100, offset: 0, detail: 14_400 },
+      },
     ],
     unstable_gains: [0.9, 1.0],
     starved_speeds: [],

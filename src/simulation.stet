@@ -259,6 +259,7 @@ pub fn Rig.try_speed(self, speed: Speed, gains: [Gain], baselines: Baselines) ->
   loops.map(triplets => {
     if triplets.judged < @snapshots.size { panic("a snapshot was out of order, and wasn't judged") }
     (noisy, quiet) = (@average(triplets.noisy_sum), @average(triplets.quiet_sum))
-    Trial { speed, gain: triplets.plus.gain, blur: Blur.divide(noisy, quiet, baselines.instant) }
+    blur = Blur.divide(noisy, quiet, on_target: quiet, instant: baselines.instant)
+    Trial { speed, gain: triplets.plus.gain, blur }
   })
 }

@@ -27,7 +27,7 @@ test "the loop removes most of the blur, and each cause has a part in the rest" 
 
 test "still air has no lag, and a very bright star has no noise" {
   (blur, baselines) = outcome([(`"wind_m_s": 10`, `"wind_m_s": 0`), bright])
-  expect blur == Blur { lag: 0, noise: 0, detail: baselines.instant }
+  expect blur == Blur { lag: 0, noise: 0, offset: 0, detail: baselines.instant }
 }
 
 test "still air has no lag even if noise drives actuators to the end of their travel" {
@@ -59,7 +59,7 @@ test "dead actuators and short travel count as detail" {
 
 test "a mirror that can't move leaves the air's own blur" {
   (blur, baselines) = outcome([(`"travel_um": 5`, `"travel_um": 0`)])
-  expect blur == Blur { lag: 0, noise: 0, detail: baselines.flat }
+  expect blur == Blur { lag: 0, noise: 0, offset: 0, detail: baselines.flat }
 }
 
 test "the loop passes as much noise as control theory says" {
@@ -233,7 +233,7 @@ test "a gentle loop counts as settled at about when a thousandth of its first er
   var servo = Servo.new(Mirror.flat(5.0, [false]), gain, 1)
   settling_frames = (F64(speed) * seconds / 4.0).floor().to_int() else panic("it's a short run")
   for _ in 0..settling_frames { servo.run_frame([1.0]) }
-  trial = Trial { speed, gain, blur: Blur { lag: 0, noise: 0, detail: 0 } }
+  trial = Trial { speed, gain, blur: Blur { lag: 0, noise: 0, offset: 0, detail: 0 } }
   expect trial.has_settled(1, Run { seed: 1, seconds }) == (1.0 - servo.mirror.positions[0] < 0.001)
 }
 
