@@ -5,11 +5,18 @@
 // time, so every loop speed can be tried on the same air.
 import math { pi, tau }
 import random
-import ./night { Atmosphere, Layer }
+import ./night { Atmosphere, Bearing, Layer, Offset }
 import ./pupil { Grid }
 
 // At (x, y) and time t, this adds height * cos(kx * x + ky * y + phase - rate * t).
-pub data Wave { height: F64, kx: F64, ky: F64, phase: F64, rate: F64 }
+pub data Wave {
+  height: F64,
+  kx: F64,
+  ky: F64,
+  phase: F64,
+  rate: F64,
+  distance_m: F64 = 0.0,  // to its layer, along the line of sight
+}
 
 pub const radians_per_arcsec = pi / 648_000.0
 
@@ -40,10 +47,15 @@ fn band_frequency(band: F64) -> F64 {
   lowest_frequency * (highest_frequency / lowest_frequency).pow(band / F64(band_count))
 }
 
+// Returns the x and y of a length that points along a bearing.
+fn components(length: F64, toward_deg: Bearing) -> (F64, F64) {
+  (length * toward_deg.to_radians().sin(), -length * toward_deg.to_radians().cos())
+}
+
 fn layer_waves(atmosphere: Atmosphere, layer: Layer, edit rng: random.Rng) -> List<Wave> {
   share = layer.weight / atmosphere.layers.sum(each => each.weight)
-  wind_x = layer.wind_m_s * layer.toward_deg.to_radians().sin()
-  wind_y = -layer.wind_m_s * layer.toward_deg.to_radians().cos()
+  (wind_x, wind_y) = components(layer.wind_m_s, layer.toward_deg)
+  distance_m = layer.height_m else 0.0  // It's only left out if the star is on the target.
   first_direction = tau * rng.float()
   List.filled_by(band_count, band => {
     variance = variance_above(atmosphere, band_frequency(F64(band)))
@@ -52,7 +64,7 @@ fn layer_waves(atmosphere: Atmosphere, layer: Layer, edit rng: random.Rng) -> Li
     direction = first_direction + golden_turn * F64(band)
     (kx, ky) = (wavenumber * direction.cos(), wavenumber * direction.sin())
     height = (2.0 * share * variance).sqrt()
-    Wave { height, kx, ky, phase: tau * rng.float(), rate: kx * wind_x + ky * wind_y }
+    Wave { height, kx, ky, phase: tau * rng.float(), rate: kx * wind_x + ky * wind_y, distance_m }
   })
 }
 
@@ -61,6 +73,16 @@ pub fn turbulence(atmosphere: Atmosphere, edit rng: random.Rng) -> List<Wave> {
   var waves = List<Wave>()
   for layer in atmosphere.layers { waves.append(layer_waves(atmosphere, layer, edit rng)) }
   waves
+}
+
+// Returns the air that a star's light crosses, given the waves that the target's does. Each layer
+// is met at a place that's displaced toward the star, by its distance times the star's offset.
+pub fn toward_star(waves: [Wave], offset_arcsec: Offset, toward_deg: Bearing) -> List<Wave> {
+  if offset_arcsec == 0.0 { return copy waves }
+  (x, y) = components(offset_arcsec * radians_per_arcsec, toward_deg)
+  waves.map(wave => {
+    Wave { ..wave, phase: wave.phase + wave.distance_m * (wave.kx * x + wave.ky * y) }
+  })
 }
 
 // Waves that are ready to be added up quickly at a grid's cells.

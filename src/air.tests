@@ -1,4 +1,4 @@
-import ./night { Bearing, Telescope }
+import ./night { Telescope }
 import ./samples { height_at }
 
 fn blowing(toward_deg: Bearing) -> Atmosphere {
@@ -21,6 +21,31 @@ test "the wind carries a layer unchanged toward its bearing" {
   (bearing, x, y) = each((0.0, 0.0, -5.0), (90.0, 5.0, 0.0), (180.0, 0.0, 5.0))
   waves = seeded(blowing(bearing), 1)
   expect height_at(waves, x, y, 0.5).is_near(height_at(waves, 0.0, 0.0, 0.0), 1e-6)
+}
+
+test "a star's light meets each layer displaced toward the star, by its height times the offset" {
+  layers = [0.0, 4000.0, 100_000.0].map(height_m => {
+    Layer { weight: 1.0, wind_m_s: 5.0, toward_deg: 20.0, height_m }
+  })
+
+  // The offset is a ten-thousandth of a radian.
+  waves = seeded(Atmosphere { seeing_arcsec: 1.0, layers }, 1)
+  (bearing, x, y) = each((0.0, 0.0, -1.0), (90.0, 1.0, 0.0), (180.0, 0.0, 1.0), (-90.0, -1.0, 0.0))
+  crossed = toward_star(waves, 20.626480624709636, bearing)
+  for i, meters in [0.0, 0.4, 10.0] {
+    first = i * band_count
+    displaced = height_at(waves[first..][..band_count], 0.3 + meters * x, 0.7 + meters * y, 0.5)
+    expect height_at(crossed[first..][..band_count], 0.3, 0.7, 0.5).is_near(displaced, 1e-6)
+  }
+}
+
+test "an upwind star sees the air before the target does" {
+  // The star's light crosses the layer 1 m upwind, which is a tenth of a second.
+  var atmosphere = blowing(60.0)
+  atmosphere.layers[0].height_m = 10_000.0
+  waves = seeded(atmosphere, 1)
+  crossed = toward_star(waves, 20.626480624709636, 240.0)
+  expect height_at(crossed, 0.0, 0.0, 0.4).is_near(height_at(waves, 0.0, 0.0, 0.5), 1e-6)
 }
 
 test "layers share the turbulence by their weights" {

@@ -23,6 +23,13 @@ test "it prints the advice for the file, the seed and the length that it's given
   })
 }
 
+test "a layer's height has no effect with guide_star" with scenarios {
+  with_tool(() => {
+    expect run_changed(`"weight": 1`, `"weight": 1, "height_m": 100000`)
+      == run_command("night.json --seconds 0.2")
+  })
+}
+
 test "it exits with 1 if it has nothing to recommend" with scenarios {
   with_tool(() => {
     result = run_changed("[0.2, 0.5]", "[0.81, 1]")

@@ -39,16 +39,21 @@ pub type OuterScale = F64 where 1.0 <= it <= 1000.0
 pub data Layer {
   weight: Weight,  // its part of the turbulence, relative to the other layers' weights
   wind_m_s: WindSpeed,
-  toward_deg: Bearing,  // clockwise from the mirror's first row, which is north
+  toward_deg: Bearing,       // clockwise from the mirror's first row, which is north
+  height_m: Height? = none,  // its distance along the line of sight
 }
+
+pub Layer is Json { null_is_none = false }
 
 pub type Weight = F64 where 0.0 <= it <= 1e9
 pub type WindSpeed = F64 where 0.0 <= it <= 500.0
 pub type Bearing = F64 where -360.0 <= it <= 360.0
+pub type Height = F64 where 0.0 <= it <= 100_000.0
 
 pub data GuideStar { magnitude: Magnitude }  // in the R band
 
 pub type Magnitude = F64 where -5.0 <= it <= 30.0
+pub type Offset = F64 where 0.0 <= it <= 600.0
 
 // A square grid of lenslets that just covers the opening.
 pub data SensorLayout {

@@ -45,6 +45,12 @@ test "a mistake is refused, with its place" {
     == `"atmosphere": needs a layer whose weight is above 0`
   expect complaint(`"wind_m_s": 10`, `"wind_m_s": -1`)
     == `"atmosphere.layers[0].wind_m_s": must be 0.0 to 500.0`
+  expect complaint(`"weight": 1`, `"weight": 1, "height_m": -1`)
+    == `"atmosphere.layers[0].height_m": must be 0.0 to 100000.0`
+  expect complaint(`"weight": 1`, `"weight": 1, "height_m": 100000.5`)
+    == `"atmosphere.layers[0].height_m": must be 0.0 to 100000.0`
+  expect complaint(`"weight": 1`, `"weight": 1, "height_m": null`)
+    == `"atmosphere.layers[0].height_m": is null`
   expect complaint(`"obstruction_m": 0.4`, `"obstruction_m": 2`)
     == `"telescope": obstruction_m can be at most 90% of diameter_m`
   expect complaint(`"read_noise_e": 1`, `"min_photons": -1`)
