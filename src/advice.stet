@@ -1,8 +1,8 @@
 // Tries the night's settings, and chooses one.
 import ./blur { Variance }
-import ./night { Night, Speed }
+import ./night { Night, Speed, Star }
 import ./sensor { has_enough_photons }
-import ./simulation { Baselines, Rig, Run, Trial }
+import ./simulation { Baselines, Rig, Run, TargetBlurs, Trial }
 import ./stability { Delay, Gain, is_stable, textbook_limit }
 
 pub data Advice {
@@ -84,13 +84,22 @@ fn distinct_speeds(speeds: [Speed]) -> List<Speed> {
   distinct
 }
 
-// Tries each of the speeds with each of the gains.
-fn try_settings(rig: Rig, speeds: [Speed], gains: [Gain], baselines: Baselines) -> List<Trial> {
+// Tries a star at each of the speeds with each of the gains.
+fn try_settings(
+  rig: Rig,
+  star: Star,
+  speeds: [Speed],
+  gains: [Gain],
+  baselines: Baselines,
+  edit known: TargetBlurs,
+) -> List<Trial> {
+  proved require rig.agrees_with(known, gains)
   proved require is_rising(gains)
   proved require every j in 0..speeds.size {
     every i in 0..j { speeds[i] < speeds[j] }
   }
 
+  claim rig.agrees_with(known, gains)
   claim is_in_order(result)
   claim every speed in speeds {
     every gain in gains { is_tried(result, speed, gain) }
@@ -99,19 +108,20 @@ fn try_settings(rig: Rig, speeds: [Speed], gains: [Gain], baselines: Baselines) 
   claim every trial in result {
     speeds.has(trial.speed)
       and gains.has(trial.gain)
-      and trial.blur == rig.plain_blur(trial.speed, trial.gain, baselines)
+      and trial.blur == rig.plain_blur(star, trial.speed, trial.gain, baselines)
   }
 
   var trials = List<Trial>()
   if gains.is_empty() { return trials }
   for done, speed in speeds {
+    invariant rig.agrees_with(known, gains)
     invariant every trial in trials {
       speeds[..done].has(trial.speed)
         and gains.has(trial.gain)
-        and trial.blur == rig.plain_blur(trial.speed, trial.gain, baselines)
+        and trial.blur == rig.plain_blur(star, trial.speed, trial.gain, baselines)
     }
 
-    trials.append(rig.try_speed(speed, gains, baselines))
+    trials.append(rig.try_speed(star, speed, gains, baselines, edit known))
   }
 
   trials
@@ -166,20 +176,26 @@ pub fn advise(night: Night, run: Run) -> Advice {
 
   // The photons are those that this night's sensor detects.
   claim if Rig.new(night, run) returns stated_rig {
-    succeeds and identical(result.photon_rate, stated_rig.sensor.photons(1.0))
+    succeeds
+      and identical(result.photon_rate, stated_rig.sensor.photons(night.guide_star.magnitude, 1.0))
   }
 
   // Each blur is that of a plain loop with the trial's setting, on the rig for this night and run.
   claim if Rig.new(night, run) returns stated_rig {
     succeeds and result.baselines == stated_rig.baselines() and every trial in result.trials {
-      trial.blur == stated_rig.plain_blur(trial.speed, trial.gain, result.baselines)
+      trial.blur == stated_rig.plain_blur(
+        night.guide_star.on_target(),
+        trial.speed,
+        trial.gain,
+        result.baselines,
+      )
     }
   }
 
   // A speed that gives a lenslet fewer photons than the sensor's least is never recommended.
   claim if Rig.new(night, run) returns stated_rig {
     if succeeds and result.recommended is some(best) {
-      stated_rig.sensor.photons(1.0) / F64(best.speed) >= stated_least
+      stated_rig.sensor.photons(night.guide_star.magnitude, 1.0) / F64(best.speed) >= stated_least
     }
   }
 
@@ -224,9 +240,18 @@ pub fn advise(night: Night, run: Run) -> Advice {
   baselines = rig.baselines()
 
   // The simulated sensor works however few photons it gets, so its blur wouldn't show a lost spot.
-  (photon_rate, least) = (rig.sensor.photons(1.0), night.sensor.min_photons)
+  (photon_rate, least) =
+    (rig.sensor.photons(night.guide_star.magnitude, 1.0), night.sensor.min_photons)
   usable_speeds = speeds.filter(speed => has_enough_photons(photon_rate, speed, least))
-  trials = try_settings(rig, usable_speeds, stable_gains, baselines)
+  var known: TargetBlurs = Map()
+  trials = try_settings(
+    rig,
+    night.guide_star.on_target(),
+    usable_speeds,
+    stable_gains,
+    baselines,
+    edit known,
+  )
   Advice {
     recommended: recommend(trials, delay, baselines.flat),
     trials,

@@ -52,6 +52,18 @@ pub type Height = F64 where 0.0 <= it <= 100_000.0
 
 pub data GuideStar { magnitude: Magnitude }  // in the R band
 
+// A star that the loop could guide on.
+pub data Star {
+  name: Text,
+  magnitude: Magnitude,
+  offset_arcsec: Offset,  // from the target
+  toward_deg: Bearing,    // from the target to the star
+}
+
+pub fn GuideStar.on_target(self) -> Star {
+  Star { name: "this star", magnitude: @magnitude, offset_arcsec: 0.0, toward_deg: 0.0 }
+}
+
 pub type Magnitude = F64 where -5.0 <= it <= 30.0
 pub type Offset = F64 where 0.0 <= it <= 600.0
 

@@ -6,7 +6,7 @@
 import math { pi }
 import random
 import ./air { Field, Wave, radians_per_arcsec, seeing_wavelength_nm }
-import ./night { MinPhotons, Night, max_speed }
+import ./night { Magnitude, MinPhotons, Night, max_speed }
 import ./pupil { Grid }
 
 // The R band's middle, and the photons that a star of magnitude 0 sends in it, per m² and second.
@@ -22,8 +22,8 @@ const pixel_leverage = 5.0
 
 pub type Sensor {
   pub readonly lenslets: Grid,
-  photon_rate: F64,  // detected in a second, behind a lenslet that's fully lit
-  spot_width: F64,   // as the rise that would move the spot by its own width
+  throughput: F64,
+  spot_width: F64,  // as the rise that would move the spot by its own width
   read_noise: F64,
 }
 
@@ -35,19 +35,21 @@ pub fn Sensor.new(night: Night) -> Sensor {
   if lenslets.cells.is_empty() { fail NoLenslets {} }
 
   side = lenslets.spacing
-  flux = zero_magnitude_flux * (10.0).pow(-0.4 * night.guide_star.magnitude)
   seeing = night.atmosphere.seeing_arcsec * radians_per_arcsec
     * (wavelength_nm / seeing_wavelength_nm).pow(-0.2)
   Sensor {
     lenslets,
-    photon_rate: flux * night.sensor.throughput * side * side,
+    throughput: night.sensor.throughput,
     spot_width: wavelength_nm.hypot(seeing * side * 1e9),  // diffraction and seeing together
     read_noise: night.sensor.read_noise_e,
   }
 }
 
 // Returns the mean count for one frame, behind a lenslet that's fully lit.
-pub fn Sensor.photons(self, exposure_s: F64) -> F64 { @photon_rate * exposure_s }
+pub fn Sensor.photons(self, magnitude: Magnitude, exposure_s: F64) -> F64 {
+  flux = zero_magnitude_flux * (10.0).pow(-0.4 * magnitude)
+  flux * @throughput * @lenslets.spacing * @lenslets.spacing * exposure_s
+}
 
 // Whether a lenslet that detects `photon_rate` in a second gets the least that it needs in a frame.
 pub fn has_enough_photons(photon_rate: F64, speed: Int, least: MinPhotons) -> Bool {
@@ -77,8 +79,14 @@ fn Sensor.slope_error(self, photons: F64) -> F64 {
 }
 
 // Returns what noise adds to one frame's slopes.
-pub fn Sensor.noise(self, exposure_s: F64, edit rng: random.Rng) -> List<F64> {
-  errors = @lenslets.cells.map(cell => @slope_error(cell.lit * @photons(exposure_s)))
+pub fn Sensor.noise(
+  self,
+  magnitude: Magnitude,
+  exposure_s: F64,
+  edit rng: random.Rng,
+) -> List<F64> {
+  photons = @photons(magnitude, exposure_s)
+  errors = @lenslets.cells.map(cell => @slope_error(cell.lit * photons))
   (errors + errors).map(error => error * rng.normal())
 }
 

@@ -1,4 +1,4 @@
-import ./night { GuideStar, SensorLayout, Telescope }
+import ./night { SensorLayout, Telescope }
 import ./samples { height_at, plain_slopes, small_night }
 
 test "slopes are averaged over each lenslet and over the exposure" {
@@ -17,14 +17,13 @@ test "slopes are averaged over each lenslet and over the exposure" {
 
 test "five magnitudes are a hundred times fewer photons" {
   (magnitude, photons) = each((10.0, 75.0), (15.0, 0.75))
-  sensor = Sensor.new(Night { ..small_night(), guide_star: GuideStar { magnitude } })
-  expect sensor.photons(0.001).is_near(photons, 1e-9)
+  expect Sensor.new(small_night()).photons(magnitude, 0.001).is_near(photons, 1e-9)
 }
 
 test "the photons are in proportion to the throughput" {
   layout = SensorLayout { lenslets_across: 4, throughput: 0.6 }
-  tonight = Night { ..small_night(), guide_star: GuideStar { magnitude: 10.0 }, sensor: layout }
-  expect Sensor.new(tonight).photons(0.001).is_near(150.0, 1e-9)
+  tonight = Night { ..small_night(), sensor: layout }
+  expect Sensor.new(tonight).photons(10.0, 0.001).is_near(150.0, 1e-9)
 }
 
 test top_speed {
@@ -80,7 +79,7 @@ test "read noise outweighs photon noise only when photons are few" {
 test "each slope is drawn with the error for its own lenslet's light" {
   sensor = Sensor.new(small_night())
   var rng = random.new(1)
-  frames = List.filled_by(3000, _ => sensor.noise(0.001, edit rng))
+  frames = List.filled_by(3000, _ => sensor.noise(11.0, 0.001, edit rng))
   for i, cell in sensor.lenslets.cells + sensor.lenslets.cells {
     drawn = pupil.variance(frames.map(frame => frame[i])).sqrt()
     expect (drawn / sensor.slope_error(cell.lit * 29.86)).is_near(1.0, 0.05)

@@ -1,7 +1,8 @@
 // Runs the loop against the night's air, and measures the blur that it leaves.
 //
 // Every setting meets the same air, and is judged on snapshots at the same instants, so that a
-// difference between two settings isn't luck.
+// difference between two settings isn't luck. Blur is always judged on the target, wherever the
+// guide star is.
 part plain_trial
 
 import parallel
@@ -9,7 +10,7 @@ import random
 import ./air { Field, Wave }
 import ./blur { Blur, Variance, round_variance }
 import ./mirror { Mirror }
-import ./night { Night, Speed }
+import ./night { Night, Speed, Star }
 import ./plain_loop { PlainLoop }
 import ./pupil { Grid, variance }
 import ./reconstructor { Reconstructor }
@@ -54,7 +55,7 @@ data Snapshot { seconds: F64, heights: List<F64> }
 // All that the trials share.
 pub type Rig {
   seed: Int,
-  waves: List<Wave>,
+  waves: List<Wave>,          // the air that the target's light crosses
   snapshots: List<Snapshot>,  // in order of time
   pub readonly sensor: Sensor,
   reconstructor: Reconstructor,
@@ -121,6 +122,10 @@ fn Rig.blur_left(self, snapshot: Snapshot, positions: [F64]) -> F64 {
 
 fn Rig.average(self, sum: F64) -> Variance { round_variance(sum / F64(@snapshots.size)) }
 
+fn Rig.view(self, star: Star, speed: Speed) -> View {
+  @sensor.view(air.toward_star(@waves, star.offset_arcsec, star.toward_deg), 1.0 / F64(speed))
+}
+
 // Returns what the sensor reads, without noise, from the exposure whose middle is at this time.
 fn Rig.signal(self, view: View, seconds: F64) -> List<F64> {
   @reconstructor.positions(view.slopes(seconds))
@@ -146,18 +151,18 @@ pub fn Rig.baselines(self) -> Baselines {
 // subtracted.
 data Frame { number: Int, quiet: List<F64>, plus: List<F64>, minus: List<F64> }
 
-// Returns what noise adds to one frame's reading.
-fn Rig.noise(self, speed: Speed, frame: Int) -> List<F64> {
+// Returns what noise adds to one frame's reading. Every star gets the same random draws.
+fn Rig.noise(self, star: Star, speed: Speed, frame: Int) -> List<F64> {
   var rng = noise_stream(@seed, frame)
-  @reconstructor.positions(@sensor.noise(1.0 / F64(speed), edit rng))
+  @reconstructor.positions(@sensor.noise(star.magnitude, 1.0 / F64(speed), edit rng))
 }
 
-fn Rig.read_frame(self, view: View, speed: Speed, number: Int) -> Frame {
-  proved require identical(view, @sensor.view(@waves, 1.0 / F64(speed)))
-  claim result.number == number and result.is_genuine(self, speed)
+fn Rig.read_frame(self, view: View, star: Star, speed: Speed, number: Int) -> Frame {
+  proved require identical(view, @view(star, speed))
+  claim result.number == number and result.is_genuine(self, star, speed)
 
   signal = @signal(view, (F64(number) + 0.5) / F64(speed))
-  noise = @noise(speed, number)
+  noise = @noise(star, speed, number)
   Frame {
     number,
     plus: combine(signal, noise, (s, n) => s + n),
@@ -188,22 +193,22 @@ fn Rig.judge(self, snapshot: Snapshot, quiet: [F64], plus: [F64], minus: [F64]) 
   (@blur_left(snapshot, quiet), noisy)
 }
 
-fn Triplets.run_frame(edit self, rig: Rig, speed: Speed, frame: Frame) {
+fn Triplets.run_frame(edit self, rig: Rig, star: Star, speed: Speed, frame: Frame) {
   // The triplets get each frame in its turn, with its own reading.
   spec gain = (old self).plus.gain
-  proved require 0 <= frame.number < rig.frame_count(speed) and frame.is_genuine(rig, speed)
-  proved require @follow(rig, speed, @plus.gain, frame.number)
-  claim @follow(rig, speed, gain, frame.number + 1)
+  proved require 0 <= frame.number < rig.frame_count(speed) and frame.is_genuine(rig, star, speed)
+  proved require @follow(rig, star, speed, @plus.gain, frame.number)
+  claim @follow(rig, star, speed, gain, frame.number + 1)
 
   @quiet.run_frame(frame.quiet)
   @plus.run_frame(frame.plus)
   @minus.run_frame(frame.minus)
   while rig.snapshots.get(@judged) is some(snapshot) and snapshot.frame(speed) == frame.number {
-    invariant @follow(rig, speed, gain, frame.number + 1)
+    invariant @follow(rig, star, speed, gain, frame.number + 1)
 
-    spec plain_quiet = rig.plain_loop(speed, gain, :quiet)
-    spec plain_plus = rig.plain_loop(speed, gain, :plus)
-    spec plain_minus = rig.plain_loop(speed, gain, :minus)
+    spec plain_quiet = rig.plain_loop(star, speed, gain, :quiet)
+    spec plain_plus = rig.plain_loop(star, speed, gain, :plus)
+    spec plain_minus = rig.plain_loop(star, speed, gain, :minus)
     prove identical(@quiet.mirror.positions[..], plain_quiet.shape(frame.number))
     prove identical(@plus.mirror.positions[..], plain_plus.shape(frame.number))
     prove identical(@minus.mirror.positions[..], plain_minus.shape(frame.number))
@@ -219,17 +224,15 @@ fn Triplets.run_frame(edit self, rig: Rig, speed: Speed, frame: Frame) {
 // A run ends with the frame that has the last snapshot.
 fn Rig.frame_count(self, speed: Speed) -> Int { @snapshots[@snapshots.size - 1].frame(speed) + 1 }
 
-// Runs the loop at one speed with each of the gains.
-pub fn Rig.try_speed(self, speed: Speed, gains: [Gain], baselines: Baselines) -> List<Trial> {
-  // Each trial has the blur of a plain loop with the speed and gain that it's labeled with.
-  claim result.size == gains.size
-  claim every i, trial in result {
-    trial.speed == speed
-      and identical(trial.gain, gains[i])
-      and trial.blur == @plain_blur(speed, gains[i], baselines)
-  }
+// The blur that a loop leaves with noise and without.
+data Outcome { noisy: Variance, quiet: Variance }
 
-  view = @sensor.view(@waves, 1.0 / F64(speed))
+// Runs the loop on one star and at one speed, with each of the gains.
+fn Rig.run_loops(self, star: Star, speed: Speed, gains: [Gain]) -> List<Outcome> {
+  claim result.size == gains.size
+  claim every i, outcome in result { outcome == @plain_outcome(star, speed, gains[i]) }
+
+  view = @view(star, speed)
   frame_count = @frame_count(speed)
   var loops = gains.map(gain => {
     servo = Servo.new(@flat_mirror, gain, @delay)
@@ -239,27 +242,64 @@ pub fn Rig.try_speed(self, speed: Speed, gains: [Gain], baselines: Baselines) ->
   for first in 0..frame_count by batch_size {
     invariant loops.size == gains.size
     invariant every i, triplets in loops {
-      triplets.follow(self, speed, gains[i], min(first, max(frame_count, 0)))
+      triplets.follow(self, star, speed, gains[i], min(first, max(frame_count, 0)))
     }
 
     count = min(batch_size, frame_count - first)
-    frames = parallel.filled_by(count, i => @read_frame(view, speed, first + i))
+    frames = parallel.filled_by(count, i => @read_frame(view, star, speed, first + i))
     loops.parallel_each((at, edit triplets) => {
-      invariant every i in 0..at { loops[i].follow(self, speed, gains[i], first + count) }
-      invariant every i in at..loops.size { loops[i].follow(self, speed, gains[i], first) }
+      invariant every i in 0..at { loops[i].follow(self, star, speed, gains[i], first + count) }
+      invariant every i in at..loops.size { loops[i].follow(self, star, speed, gains[i], first) }
 
       for done, frame in frames {
-        invariant triplets.follow(self, speed, gains[at], first + done)
+        invariant triplets.follow(self, star, speed, gains[at], first + done)
 
-        triplets.run_frame(self, speed, frame)
+        triplets.run_frame(self, star, speed, frame)
       }
     })
   }
 
   loops.map(triplets => {
     if triplets.judged < @snapshots.size { panic("a snapshot was out of order, and wasn't judged") }
-    (noisy, quiet) = (@average(triplets.noisy_sum), @average(triplets.quiet_sum))
-    blur = Blur.divide(noisy, quiet, on_target: quiet, instant: baselines.instant)
-    Trial { speed, gain: triplets.plus.gain, blur }
+    Outcome { noisy: @average(triplets.noisy_sum), quiet: @average(triplets.quiet_sum) }
+  })
+}
+
+// The target itself, as a guide. Only its noiseless loops are used, so any magnitude would do.
+const target = Star { name: "target", magnitude: 0.0, offset_arcsec: 0.0, toward_deg: 0.0 }
+
+// For each speed so far, the blur that each gain leaves without noise when it's guided on the
+// target. That's the same for every star, so it's only simulated once.
+pub type TargetBlurs = Map<Speed, List<Variance>>
+
+// Tries one star at one speed with each of the gains.
+pub fn Rig.try_speed(
+  self,
+  star: Star,
+  speed: Speed,
+  gains: [Gain],
+  baselines: Baselines,
+  edit known: TargetBlurs,
+) -> List<Trial> {
+  proved require @agrees_with(known, gains)
+  claim @agrees_with(known, gains)
+
+  // Each trial has the blur of a plain loop with the speed and gain that it's labeled with.
+  claim result.size == gains.size
+  claim every i, trial in result {
+    trial.speed == speed
+      and identical(trial.gain, gains[i])
+      and trial.blur == @plain_blur(star, speed, gains[i], baselines)
+  }
+
+  outcomes = @run_loops(star, speed, gains)
+  on_target = known.get_or_insert_by(speed, () => {
+    if star.offset_arcsec == 0.0 { return outcomes.map(outcome => outcome.quiet) }
+    @run_loops(target, speed, gains).map(outcome => outcome.quiet)
+  })
+
+  List.filled_by(gains.size, i => {
+    blur = Blur.divide(outcomes[i].noisy, outcomes[i].quiet, on_target[i], baselines.instant)
+    Trial { speed, gain: gains[i], blur }
   })
 }

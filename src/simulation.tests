@@ -1,7 +1,16 @@
-import ./night { Actuator, Control, MirrorLayout }
+import ./night { Actuator, Control, Layer, MirrorLayout }
 import ./samples { height_at, plain_slopes, small_json, small_night }
 
 const short_run = Run { seed: 1, seconds: 0.4, snapshot_count: 24 }
+
+// Tries one star, with nothing known from any other.
+fn Rig.try_star(self, star: Star, speed: Speed, gains: [Gain]) -> List<Trial> {
+  var known: TargetBlurs = Map()
+  @try_speed(star, speed, gains, @baselines(), edit known)
+}
+
+// The small night's star.
+const centered = Star { name: "A", magnitude: 11.0, offset_arcsec: 0.0, toward_deg: 0.0 }
 
 // Tries one setting on the small night, after some changes to its text.
 fn outcome(changes: [(Str, Str)], speed: Speed = 500, gain: Gain = 0.4) -> (Blur, Baselines) {
@@ -11,9 +20,9 @@ fn outcome(changes: [(Str, Str)], speed: Speed = 500, gain: Gain = 0.4) -> (Blur
     source = source.replace(before, after)
   }
 
-  rig = Rig.new(night.parse(source), short_run)
-  baselines = rig.baselines()
-  (rig.try_speed(speed, [gain], baselines)[0].blur, baselines)
+  tonight = night.parse(source)
+  rig = Rig.new(tonight, short_run)
+  (rig.try_star(tonight.guide_star.on_target(), speed, [gain])[0].blur, rig.baselines())
 }
 
 const bright = (`"magnitude": 11`, `"magnitude": -5`)
@@ -67,17 +76,19 @@ test "the loop passes as much noise as control theory says" {
   rig = Rig.new(small_night(), Run { seed: 1, seconds: 2.0 })
   var rng = random.new(2)
   one_frame = List.filled_by(1000, _ => {
-    variance(rig.face.wavefront(rig.reconstructor.positions(rig.sensor.noise(0.002, edit rng))))
+    variance(
+      rig.face.wavefront(rig.reconstructor.positions(rig.sensor.noise(11.0, 0.002, edit rng)))
+    )
   })
 
-  for trial in rig.try_speed(500, [0.2, 0.7], rig.baselines()) {
+  for trial in rig.try_star(centered, 500, [0.2, 0.7]) {
     share = trial.gain * (1.0 + trial.gain) / ((1.0 - trial.gain) * (2.0 + trial.gain))
     expect (F64(trial.blur.noise) / (share * one_frame.sum() / 1000.0)).is_near(1.0, 0.1)
   }
 }
 
-// A plain model of one loop on the small night. It has its own mirror, delay and measure of blur,
-// and shares the air, the sensor and the reconstructor with the program.
+// A plain model of one loop on the small night. It has its own mirror, delay, line of sight and
+// measure of blur, and shares the air, the sensor and the reconstructor with the program.
 
 fn bump(gaps: F64) -> F64 {
   (max(2.0 - gaps.abs(), 0.0).powi(3) - 4.0 * max(1.0 - gaps.abs(), 0.0).powi(3)) / 6.0
@@ -103,6 +114,16 @@ fn mirror_height(positions: [F64], x: F64, y: F64) -> F64 {
   2000.0 * spline(row => spline(column => positions[5 * row + column], x), y)
 }
 
+// Moves each layer's waves so that what was toward the star is in front of the telescope.
+fn displaced(night: Night, waves: [Wave], star: Star) -> List<Wave> {
+  List.filled_by(waves.size, i => {
+    layer = night.atmosphere.layers[i * night.atmosphere.layers.size / waves.size]
+    meters = (layer.height_m else 0.0) * (star.offset_arcsec / 3600.0).to_radians()
+    (east, north) = (star.toward_deg.to_radians().sin(), star.toward_deg.to_radians().cos())
+    Wave { ..waves[i], phase: waves[i].phase + meters * (waves[i].kx * east - waves[i].ky * north) }
+  })
+}
+
 // A `pseudo_open` loop takes the mirror's known shape from the air's, as the program does. A
 // `classic` one reconstructs the slopes of the light that comes off the bent mirror.
 type Controller = pseudo_open | classic
@@ -111,12 +132,13 @@ type Controller = pseudo_open | classic
 fn plain_loop(
   night: Night,
   rig: Rig,
+  star: Star,
   trial: Trial,
   controller: Controller,
   noise_sign: F64,
 ) -> List<List<F64>> {
   exposure = 1.0 / F64(trial.speed)
-  view = rig.sensor.view(rig.waves, exposure)
+  view = rig.sensor.view(displaced(night, rig.waves, star), exposure)
   var positions = List.filled(25, 0.0), shapes = List<List<F64>>(), errors = List<List<F64>>()
   while F64(shapes.size) * exposure < short_run.seconds {
     frame = shapes.size
@@ -131,7 +153,10 @@ fn plain_loop(
     shapes.push(positions)
     var rng = noise_stream(short_run.seed, frame)
     var slopes = view.slopes((F64(frame) + 0.5) * exposure)
-    for i, noise in rig.sensor.noise(exposure, edit rng) { slopes[i] += noise_sign * noise }
+    for i, noise in rig.sensor.noise(star.magnitude, exposure, edit rng) {
+      slopes[i] += noise_sign * noise
+    }
+
     errors.push(match controller {
       :pseudo_open => combine(rig.reconstructor.positions(slopes), positions, (a, b) => a - b)
       :classic => {
@@ -157,12 +182,13 @@ fn plain_variance(grid: Grid, snapshot: Snapshot, positions: [F64]) -> F64 {
 fn plain_blur(
   night: Night,
   rig: Rig,
+  star: Star,
   trial: Trial,
   controller: Controller,
   noise_signs: [F64] = [1.0, -1.0],
 ) -> F64 {
   grid = Grid.new(night.telescope, 32)
-  runs = noise_signs.map(sign => plain_loop(night, rig, trial, controller, sign))
+  runs = noise_signs.map(sign => plain_loop(night, rig, star, trial, controller, sign))
   var sum = 0.0
   for snapshot in rig.snapshots {
     for shapes in runs {
@@ -197,8 +223,9 @@ test "the seed chooses both the air and the noise, and no two frames have the sa
   rig = Rig.new(small_night(), short_run)
   other = Rig.new(small_night(), Run { ..short_run, seed: 2 })
   expect rig.waves != other.waves
-  expect rig.noise(500, 0) != other.noise(500, 0)
-  expect Set.of(List.filled_by(1100, frame => rig.noise(500, frame)[0].bits())).size == 1100
+  expect rig.noise(centered, 500, 0) != other.noise(centered, 500, 0)
+  expect Set.of(List.filled_by(1100, frame => rig.noise(centered, 500, frame)[0].bits())).size
+    == 1100
 }
 
 test "the baselines are the blurs of a flat mirror, and of one that follows the air at once" {
@@ -237,7 +264,7 @@ test "a gentle loop counts as settled at about when a thousandth of its first er
   expect trial.has_settled(1, Run { seed: 1, seconds }) == (1.0 - servo.mirror.positions[0] < 0.001)
 }
 
-test "the three parts add up to a plain loop's blur, whatever the delay and the mirror's limits" {
+test "the parts add up to a plain loop's blur, whatever the delay and the mirror's limits" {
   // The slowest speed has several snapshots in a frame, and the fastest has several batches.
   (speed, delay_frames) = each((30, 1), (300, 2), (1500, 4))
   (travel_um, dead) =
@@ -249,8 +276,9 @@ test "the three parts add up to a plain loop's blur, whatever the delay and the 
   }
 
   rig = Rig.new(tonight, short_run)
-  for trial in rig.try_speed(speed, [0.05, 0.3], rig.baselines()) {
-    expect F64(trial.blur.total()).is_near(plain_blur(tonight, rig, trial, :pseudo_open), 1.0)
+  for trial in rig.try_star(centered, speed, [0.05, 0.3]) {
+    expect F64(trial.blur.total())
+      .is_near(plain_blur(tonight, rig, centered, trial, :pseudo_open), 1.0)
   }
 }
 
@@ -266,21 +294,68 @@ test "lag and detail are what the same loop leaves without noise, and noise is a
 ) {
   var tonight = small_night()
   tonight.atmosphere.layers[0].wind_m_s = 0.3 * F64(wind - 1)
-  tonight.guide_star.magnitude = 8.0 + 0.1 * F64(faintness)
+  star = Star { ..centered, magnitude: 8.0 + 0.1 * F64(faintness) }
   tonight.mirror.travel_um = 0.02 * F64(travel)
   tonight.control.delay_frames = delay_frames
   rig = Rig.new(tonight, Run { ..short_run, snapshot_count: 3 })
   tried_gain = stability.highest_gain(delay_frames) * F64(gain) / 100.0
-  trial = rig.try_speed(100, [tried_gain], rig.baselines())[0]
-  noisy = plain_blur(tonight, rig, trial, :pseudo_open)
-  quiet = plain_blur(tonight, rig, trial, :pseudo_open, noise_signs: [0.0])
+  trial = rig.try_star(star, 100, [tried_gain])[0]
+  noisy = plain_blur(tonight, rig, star, trial, :pseudo_open)
+  quiet = plain_blur(tonight, rig, star, trial, :pseudo_open, noise_signs: [0.0])
   expect F64(trial.blur.lag + trial.blur.detail).is_near(min(quiet, noisy), 1.0)
   expect F64(trial.blur.noise).is_near(max(noisy - quiet, 0.0), 1.0)
 }
 
+test "the offset is what's left, apart from noise, beyond the plain noiseless loop on the target" (
+  faintness: Percent,
+  offset: Percent,
+  bearing: Percent,
+  travel: Percent,
+  gain: Percent,
+) {
+  var tonight = small_night()
+  tonight.atmosphere.layers[0].height_m = 9000.0
+  tonight.atmosphere.layers.push(Layer {
+    weight: 0.5,
+    wind_m_s: 4.0,
+    toward_deg: 0.0,
+    height_m: 800.0,
+  })
+
+  tonight.mirror.travel_um = 0.02 * F64(travel)
+  star = Star {
+    name: "A",
+    magnitude: 8.0 + 0.1 * F64(faintness),
+    offset_arcsec: 0.06 * F64(offset * offset),
+    toward_deg: 7.0 * F64(bearing - 50),
+  }
+
+  rig = Rig.new(tonight, Run { ..short_run, snapshot_count: 3 })
+  trial = rig.try_star(star, 50, [0.008 * F64(gain)])[0]
+  noisy = plain_blur(tonight, rig, star, trial, :pseudo_open)
+  quiet = plain_blur(tonight, rig, star, trial, :pseudo_open, noise_signs: [0.0])
+  on_target = plain_blur(tonight, rig, centered, trial, :pseudo_open, noise_signs: [0.0])
+  expect F64(trial.blur.total()).is_near(noisy, 1.0)
+  expect F64(trial.blur.noise).is_near(max(noisy - quiet, 0.0), 1.0)
+  expect F64(trial.blur.offset).is_near(max(min(noisy, quiet) - on_target, 0.0), 1.0)
+}
+
+test "a star a little upwind lowers the lag, and one downwind adds an offset" {
+  var tonight = small_night()
+  tonight.atmosphere.layers[0].height_m = 10_000.0
+  rig = Rig.new(tonight, short_run)
+  (upwind, downwind) = (
+    rig.try_star(Star { ..centered, offset_arcsec: 1.0, toward_deg: 240.0 }, 500, [0.4])[0].blur,
+    rig.try_star(Star { ..centered, offset_arcsec: 1.0, toward_deg: 60.0 }, 500, [0.4])[0].blur,
+  )
+  on_target = outcome([]).0
+  expect upwind.offset == 0 and upwind.lag < on_target.lag / 2
+  expect downwind.offset > on_target.lag and downwind.lag == on_target.lag
+}
+
 test "a classic integrator, which measures the light off the mirror, leaves about the same blur" {
   rig = Rig.new(small_night(), short_run)
-  trial = rig.try_speed(250, [each(0.2, 0.6)], rig.baselines())[0]
-  classic = plain_blur(small_night(), rig, trial, :classic)
+  trial = rig.try_star(centered, 250, [each(0.2, 0.6)])[0]
+  classic = plain_blur(small_night(), rig, centered, trial, :classic)
   expect (F64(trial.blur.total()) / classic).is_near(1.0, 0.05)
 }
