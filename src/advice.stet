@@ -1,4 +1,4 @@
-// Tries the night's settings, and chooses one.
+// Tries the night's stars and settings, and chooses one of each.
 import ./blur { Variance }
 import ./night { Night, Speed, Star }
 import ./sensor { has_enough_photons }
@@ -6,14 +6,23 @@ import ./simulation { Baselines, Rig, Run, TargetBlurs, Trial }
 import ./stability { Delay, Gain, is_stable, textbook_limit }
 
 pub data Advice {
-  recommended: Trial?,
-  trials: List<Trial>,  // in order of speed, and then of gain
+  recommended: Choice?,
+  candidates: List<Candidate>,  // in the file's order
   unstable_gains: List<Gain>,
-  starved_speeds: List<Speed>,  // those that give a lenslet too few photons, rising
   baselines: Baselines,
   lenslet_count: Size,
-  photon_rate: F64,  // in a second, behind a lenslet that's fully lit
 }
+
+// A star, and how the loop did on it.
+pub data Candidate {
+  star: Star,
+  photon_rate: F64,             // in a second, behind a lenslet that's fully lit
+  trials: List<Trial>,          // in order of speed, and then of gain
+  starved_speeds: List<Speed>,  // those that give a lenslet too few photons, rising
+}
+
+// A trial, with its star's position among the candidates.
+pub data Choice { star: Size, trial: Trial }
 
 // Whether a trial is safe to use, and is better than leaving the mirror flat.
 fn is_useful(trial: Trial, delay: Delay, flat: Variance) -> Bool {
@@ -39,6 +48,31 @@ fn recommend(trials: [Trial], delay: Delay, flat: Variance) -> Trial? {
   }
 
   trials.filter(trial => is_useful(trial, delay, flat)).min_by(trial => trial.blur.total())
+}
+
+// Returns the sharpest of the stars' recommendations, and the first of them if there's a tie.
+fn choose(candidates: [Candidate], delay: Delay, flat: Variance) -> Choice? {
+  claim if result is some(best) {
+    best.star < candidates.size
+      and identical(recommend(candidates[best.star].trials, delay, flat), best.trial)
+  }
+
+  claim every star, candidate in candidates {
+    if recommend(candidate.trials, delay, flat) is some(trial) {
+      result is some(best)
+        and best.trial.blur.total() <= trial.blur.total()
+        and if star < best.star { best.trial.blur.total() < trial.blur.total() }
+    }
+  }
+
+  var chosen: Choice? = none
+  for star, candidate in candidates {
+    trial = recommend(candidate.trials, delay, flat) else continue
+    if chosen is some(best) and best.trial.blur.total() <= trial.blur.total() { continue }
+    chosen = Choice { star, trial }
+  }
+
+  chosen
 }
 
 spec fn is_tried(trials: [Trial], speed: Speed, gain: Gain) -> Bool {
@@ -132,12 +166,20 @@ pub fn advise(night: Night, run: Run) -> Advice {
   spec control = night.control
   spec stated_least = night.sensor.min_photons
 
-  // Every speed that has enough photons is tried with every stable gain.
+  // The candidates are the night's stars, in the file's order.
   claim if succeeds {
-    every speed in control.speeds_hz {
-      every gain in control.gains {
-        if result.photon_rate / F64(speed) >= stated_least and is_stable(gain, stated_delay) {
-          is_tried(result.trials, speed, gain)
+    result.candidates.size == night.stars().size
+      and every i, candidate in result.candidates { identical(candidate.star, night.stars()[i]) }
+  }
+
+  // Each star is tried at every speed that it has the photons for, with every stable gain.
+  claim if succeeds {
+    every candidate in result.candidates {
+      every speed in control.speeds_hz {
+        every gain in control.gains {
+          if candidate.photon_rate / F64(speed) >= stated_least and is_stable(gain, stated_delay) {
+            is_tried(candidate.trials, speed, gain)
+          }
         }
       }
     }
@@ -145,11 +187,13 @@ pub fn advise(night: Night, run: Run) -> Advice {
 
   // Nothing else is tried, and nothing is tried twice.
   claim if succeeds {
-    is_in_order(result.trials) and every trial in result.trials {
-      control.speeds_hz.has(trial.speed)
-        and result.photon_rate / F64(trial.speed) >= stated_least
-        and control.gains.has(trial.gain)
-        and is_stable(trial.gain, stated_delay)
+    every candidate in result.candidates {
+      is_in_order(candidate.trials) and every trial in candidate.trials {
+        control.speeds_hz.has(trial.speed)
+          and candidate.photon_rate / F64(trial.speed) >= stated_least
+          and control.gains.has(trial.gain)
+          and is_stable(trial.gain, stated_delay)
+      }
     }
   }
 
@@ -161,72 +205,88 @@ pub fn advise(night: Night, run: Run) -> Advice {
     }
   }
 
-  // The speeds that were left out are those that don't have enough photons.
+  // The speeds that were left out for a star are those that it doesn't have the photons for.
   claim if succeeds {
-    every speed in result.starved_speeds {
-      control.speeds_hz.has(speed) and not (result.photon_rate / F64(speed) >= stated_least)
+    every candidate in result.candidates {
+      every speed in candidate.starved_speeds {
+        control.speeds_hz.has(speed) and not (candidate.photon_rate / F64(speed) >= stated_least)
+      }
     }
   }
 
   claim if succeeds {
-    every speed in control.speeds_hz {
-      result.photon_rate / F64(speed) >= stated_least or result.starved_speeds.has(speed)
+    every candidate in result.candidates {
+      every speed in control.speeds_hz {
+        candidate.photon_rate / F64(speed) >= stated_least or candidate.starved_speeds.has(speed)
+      }
     }
   }
 
-  // The photons are those that this night's sensor detects.
+  // The photons are those that this night's sensor detects from that star.
+  claim if Rig.new(night, run) returns stated_rig {
+    succeeds and every candidate in result.candidates {
+      identical(candidate.photon_rate, stated_rig.sensor.photons(candidate.star.magnitude, 1.0))
+    }
+  }
+
+  // Each blur is that of a plain loop with the trial's star and setting, on the rig for this night
+  // and run.
   claim if Rig.new(night, run) returns stated_rig {
     succeeds
-      and identical(result.photon_rate, stated_rig.sensor.photons(night.guide_star.magnitude, 1.0))
+      and result.baselines == stated_rig.baselines()
+      and every candidate in result.candidates {
+        every trial in candidate.trials {
+          trial.blur
+            == stated_rig.plain_blur(candidate.star, trial.speed, trial.gain, result.baselines)
+        }
+      }
   }
 
-  // Each blur is that of a plain loop with the trial's setting, on the rig for this night and run.
-  claim if Rig.new(night, run) returns stated_rig {
-    succeeds and result.baselines == stated_rig.baselines() and every trial in result.trials {
-      trial.blur == stated_rig.plain_blur(
-        night.guide_star.on_target(),
-        trial.speed,
-        trial.gain,
-        result.baselines,
-      )
-    }
-  }
-
-  // A speed that gives a lenslet fewer photons than the sensor's least is never recommended.
+  // A star is never recommended at a speed that gives a lenslet fewer photons than the sensor's
+  // least.
   claim if Rig.new(night, run) returns stated_rig {
     if succeeds and result.recommended is some(best) {
-      stated_rig.sensor.photons(night.guide_star.magnitude, 1.0) / F64(best.speed) >= stated_least
+      magnitude = night.stars()[best.star].magnitude
+      stated_rig.sensor.photons(magnitude, 1.0) / F64(best.trial.speed) >= stated_least
     }
   }
 
   // A gain that fails the delay stability check is never recommended.
-  claim if succeeds and result.recommended is some(best) { is_stable(best.gain, stated_delay) }
+  claim if succeeds and result.recommended is some(best) {
+    is_stable(best.trial.gain, stated_delay)
+  }
 
   // Whatever that check does, the advice never makes the loop run away.
   claim if succeeds and result.recommended is some(best) {
-    best.gain < textbook_limit(stated_delay)
+    best.trial.gain < textbook_limit(stated_delay)
   }
 
-  // The advice is one of the trials. It beats a flat mirror, and no stable trial beats it.
+  // The advice is one of its star's trials. It beats a flat mirror, and no trial of any star beats
+  // it.
   claim if succeeds and result.recommended is some(best) {
-    result.trials.has(best)
-      and best.blur.total() < result.baselines.flat
-      and every trial in result.trials {
-        if is_stable(trial.gain, stated_delay) { best.blur.total() <= trial.blur.total() }
+    best.star < result.candidates.size
+      and result.candidates[best.star].trials.has(best.trial)
+      and best.trial.blur.total() < result.baselines.flat
+      and every candidate in result.candidates {
+        every trial in candidate.trials { best.trial.blur.total() <= trial.blur.total() }
       }
   }
 
-  // A tie goes to the lower speed, and then the lower gain.
+  // A tie goes to the star listed first, then the lower speed, and then the lower gain.
   claim if succeeds and result.recommended is some(best) {
-    every trial in result.trials {
-      if is_before(trial, best) { best.blur.total() < trial.blur.total() }
+    every star, candidate in result.candidates {
+      every trial in candidate.trials {
+        if star < best.star or (star == best.star and is_before(trial, best.trial)) {
+          best.trial.blur.total() < trial.blur.total()
+        }
+      }
     }
   }
 
-  // There's no advice only if no stable trial beats a flat mirror.
+  // There's no advice only if no trial of any star beats a flat mirror.
   claim if succeeds and result.recommended is none {
-    every trial in result.trials {
-      if is_stable(trial.gain, stated_delay) { trial.blur.total() >= result.baselines.flat }
+    every candidate in result.candidates {
+      every trial in candidate.trials { trial.blur.total() >= result.baselines.flat }
     }
   }
 
@@ -238,27 +298,22 @@ pub fn advise(night: Night, run: Run) -> Advice {
   stable_gains = gains.filter(gain => is_stable(gain, delay))
   rig = Rig.new(night, run)
   baselines = rig.baselines()
+  var candidates = List<Candidate>(), known: TargetBlurs = Map()
+  for star in night.stars() {
+    // The simulated sensor works however few photons it gets, so its blur wouldn't show a lost
+    // spot.
+    (photon_rate, least) = (rig.sensor.photons(star.magnitude, 1.0), night.sensor.min_photons)
+    usable_speeds = speeds.filter(speed => has_enough_photons(photon_rate, speed, least))
+    starved_speeds = speeds.filter(speed => not has_enough_photons(photon_rate, speed, least))
+    trials = try_settings(rig, star, usable_speeds, stable_gains, baselines, edit known)
+    candidates.push(Candidate { star, photon_rate, trials, starved_speeds })
+  }
 
-  // The simulated sensor works however few photons it gets, so its blur wouldn't show a lost spot.
-  (photon_rate, least) =
-    (rig.sensor.photons(night.guide_star.magnitude, 1.0), night.sensor.min_photons)
-  usable_speeds = speeds.filter(speed => has_enough_photons(photon_rate, speed, least))
-  var known: TargetBlurs = Map()
-  trials = try_settings(
-    rig,
-    night.guide_star.on_target(),
-    usable_speeds,
-    stable_gains,
-    baselines,
-    edit known,
-  )
   Advice {
-    recommended: recommend(trials, delay, baselines.flat),
-    trials,
+    recommended: choose(candidates, delay, baselines.flat),
+    candidates,
     unstable_gains: gains.filter(gain => not is_stable(gain, delay)),
-    starved_speeds: speeds.filter(speed => not has_enough_photons(photon_rate, speed, least)),
     baselines,
     lenslet_count: rig.sensor.lenslets.cells.size,
-    photon_rate,
   }
 }

@@ -21,7 +21,7 @@ fn best_setting(magnitude: night.Magnitude, wind_m_s: Int) -> (Int, F64) {
   }
 
   best = advise(tonight, short_run).recommended else panic("the star is bright enough")
-  (best.speed, best.gain)
+  (best.trial.speed, best.trial.gain)
 }
 
 test "an unstable gain isn't recommended, however well it seems to do" {
@@ -35,6 +35,17 @@ test "a tie goes to the first trial, and one with a flat mirror isn't worth it" 
   expect recommend([], 2, 100) is none
 }
 
+fn candidate(take trials: List<Trial>) -> Candidate {
+  Candidate { star: small_night().stars()[0], photon_rate: 1e6, trials, starved_speeds: [] }
+}
+
+test "the sharpest star is chosen, and a tie goes to the first even at a higher speed" {
+  (fast, slow, poor) = (trial(500, 0.3, 50), trial(100, 0.1, 50), trial(100, 0.1, 60))
+  candidates = [candidate([]), candidate([poor]), candidate([poor, fast]), candidate([slow])]
+  expect choose(candidates, 2, 100) == Choice { star: 2, trial: fast }
+  expect choose(candidates, 2, 50) is none
+}
+
 test "each stable setting is tried once, in order" {
   control = Control {
     delay_frames: 3,
@@ -43,7 +54,7 @@ test "each stable setting is tried once, in order" {
   }
 
   advice = advise(Night { ..small_night(), control }, short_run)
-  expect advice.trials.map(each => (each.speed, each.gain))
+  expect advice.candidates[0].trials.map(each => (each.speed, each.gain))
     == [(100, 0.1), (100, 0.3), (400, 0.1), (400, 0.3)]
   expect advice.unstable_gains == [0.5, 2.0]
 }
@@ -72,7 +83,8 @@ test "a seed gives the same advice again, and a trial doesn't depend on what els
   expect advise(small_night(), short_run) == advice
   expect advise(small_night(), Run { ..short_run, seed: 2 }) != advice
   control = Control { delay_frames: 2, speeds_hz: [500], gains: [0.5] }
-  expect advise(Night { ..small_night(), control }, short_run).trials == [advice.trials[3]]
+  expect advise(Night { ..small_night(), control }, short_run).candidates[0].trials
+    == [advice.candidates[0].trials[3]]
 }
 
 // Ends of the ranges that the night's file allows. Only the grids and the speed are kept small.
@@ -120,15 +132,15 @@ test "any mix of extremes gives advice that's safe, or none" (
   advice = advise(tonight, run)
 
   // At 1 Hz the run ends before any measurement is old enough to use.
-  expect advice.trials[0].blur.total() == advice.baselines.flat
+  expect advice.candidates[0].trials[0].blur.total() == advice.baselines.flat
   if advice.recommended is some(best) {
-    expect best.speed == 1200 and best.gain < stability.runaway_gain(delay_frames)
+    expect best.trial.speed == 1200 and best.trial.gain < stability.runaway_gain(delay_frames)
   }
 
   // A least photon count takes trials away, and changes none of the rest.
   tonight.sensor.min_photons = ends[9].of(5e-324, 1000.0)
-  expect advise(tonight, run).trials == advice.trials.filter(
-    each => advice.photon_rate / F64(each.speed) >= tonight.sensor.min_photons
+  expect advise(tonight, run).candidates[0].trials == advice.candidates[0].trials.filter(
+    each => advice.candidates[0].photon_rate / F64(each.speed) >= tonight.sensor.min_photons
   )
 }
 

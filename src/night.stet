@@ -17,6 +17,9 @@ pub data Night {
 
 pub Night is Json { control as "loop" }
 
+// Returns the stars to choose among.
+pub fn Night.stars(self) -> List<Star> { [@guide_star.on_target()] }
+
 pub data Telescope {
   diameter_m: Diameter,
   obstruction_m: Obstruction = 0.0,  // the diameter of the secondary mirror's shadow

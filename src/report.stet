@@ -1,6 +1,6 @@
 // Words the advice for the operator.
 import unicode
-import ./advice { Advice }
+import ./advice { Advice, Choice }
 import ./air
 import ./blur { strehl_ratio }
 import ./night { Night }
@@ -12,24 +12,28 @@ import ./stability { highest_gain, is_stable, runaway_gain }
 pub fn text(night: Night, run: Run, advice: Advice, lists_all: Bool) -> Text {
   // The first line gives the recommended setting, or says that there's none.
   claim if advice.recommended is some(best) {
-    result.starts_with(instruction(best))
+    result.starts_with(instruction(best.trial))
   } else {
     result.starts_with("No recommendation: ")
   }
 
   var sections = List<Text>()
   if advice.recommended is some(best) {
-    sections.push(instruction(best))
-    sections.push(budget(night, advice, best))
+    sections.push(instruction(best.trial))
+    sections.push(budget(night, advice, best.trial))
   } else {
     sections.push("No recommendation: {refusal(night, advice)}.\n")
   }
 
-  if not advice.trials.is_empty() { sections.push(trial_table(night, advice, lists_all)) }
+  if has_trials(advice) { sections.push(trial_table(night, advice, lists_all)) }
   lines = remarks(night, advice) + cautions(night, run, advice)
   sections.push(lines.map(line => "{line}\n").join(""))
   sections.push(conditions(night, run, advice))
   sections.join("\n")
+}
+
+fn has_trials(advice: Advice) -> Bool {
+  advice.candidates.any(candidate => not candidate.trials.is_empty())
 }
 
 fn instruction(best: Trial) -> Text {
@@ -41,7 +45,7 @@ fn refusal(night: Night, advice: Advice) -> Text {
     return "no gain passes the delay stability check"
   }
 
-  if advice.trials.is_empty() { return "the star is too faint for every speed" }
+  if not has_trials(advice) { return "the star is too faint for every speed" }
   "no setting does better than a flat mirror, which leaves {rms(advice.baselines.flat)} nm rms"
 }
 
@@ -69,24 +73,35 @@ fn budget_row(cause: Str, variance: Int, percent: Int) -> List<Text> {
   ["  {cause}", "{rms(variance)} nm", "{percent}%", "#".repeat(percent.ceil_div(2))]
 }
 
-fn trial_table(night: Night, advice: Advice, lists_all: Bool) -> Text {
-  shown = if lists_all {
-    copy advice.trials
-  } else {
-    advice.trials
-      .chunks_by(trial => trial.speed)
-      .map(
-        trials => copy trials.min_by(trial => trial.blur.total()) else panic("a chunk has items")
-      )
+fn sharpest(trials: [Trial]) -> Trial {
+  copy trials.min_by(trial => trial.blur.total()) else panic("it's given at least one")
+}
+
+// Returns the trials that get a row in the table, in order.
+fn shown(advice: Advice, lists_all: Bool) -> List<Choice> {
+  var choices = List<Choice>()
+  for star, candidate in advice.candidates {
+    trials = if lists_all {
+      copy candidate.trials
+    } else {
+      candidate.trials.chunks_by(trial => trial.speed).map(sharpest)
+    }
+
+    choices.append(trials.map(trial => Choice { star, trial }))
   }
 
+  choices
+}
+
+fn trial_table(night: Night, advice: Advice, lists_all: Bool) -> Text {
   var rows: List<List<Text>> = [
     ["Hz", "photons", "gain", "blur", "lag", "noise", "detail", "Strehl"],
   ]
-  for trial in shown {
+  for choice in shown(advice, lists_all) {
+    (candidate, trial) = (advice.candidates[choice.star], choice.trial)
     var row: List<Text> = [
       "{trial.speed}",
-      (advice.photon_rate / F64(trial.speed)).to_fixed(1),
+      (candidate.photon_rate / F64(trial.speed)).to_fixed(1),
       "{trial.gain}",
       rms(trial.blur.total()),
       rms(trial.blur.lag),
@@ -94,7 +109,7 @@ fn trial_table(night: Night, advice: Advice, lists_all: Bool) -> Text {
       rms(trial.blur.detail),
       strehl(night, trial),
     ]
-    if advice.recommended == trial { row.push("<- best") }
+    if advice.recommended == choice { row.push("<- best") }
     rows.push(row)
   }
 
@@ -114,12 +129,13 @@ fn remarks(night: Night, advice: Advice) -> List<Text> {
     lines.push("Gains that fail it weren't tried: {gains}.")
   }
 
-  if not advice.starved_speeds.is_empty() {
+  for candidate in advice.candidates {
+    if candidate.starved_speeds.is_empty() { continue }
     least = night.sensor.min_photons
-    speeds = advice.starved_speeds.map(speed => "{speed}").join(", ")
+    speeds = candidate.starved_speeds.map(speed => "{speed}").join(", ")
     lines.push(
-      "The sensor's least photon count is {least}, which this star gives up to "
-        + "{top_speed(advice.photon_rate, least)} Hz. Faster speeds weren't tried: {speeds}."
+      "The sensor's least photon count is {least}, which {candidate.star.name} gives up to "
+        + "{top_speed(candidate.photon_rate, least)} Hz. Faster speeds weren't tried: {speeds}."
     )
   }
 
@@ -139,23 +155,26 @@ const unsettled =
 // Says where a better setting may have been missed.
 fn cautions(night: Night, run: Run, advice: Advice) -> List<Text> {
   delay = night.control.delay_frames
-  best = advice.recommended else {
+  choice = advice.recommended else {
     // More time can only take away lag, so it's no use if the other parts are already too large.
-    needs_time = advice.trials.any(trial => {
-      trial.blur.noise + trial.blur.detail < advice.baselines.flat
-        and not trial.has_settled(delay, run)
+    needs_time = advice.candidates.any(candidate => {
+      candidate.trials.any(trial => {
+        trial.blur.noise + trial.blur.detail < advice.baselines.flat
+          and not trial.has_settled(delay, run)
+      })
     })
 
     return if needs_time { [unsettled] } else { [] }
   }
 
-  (first, last) = (advice.trials[0], advice.trials[advice.trials.size - 1])
+  (candidate, best) = (advice.candidates[choice.star], choice.trial)
+  (first, last) = (candidate.trials[0], candidate.trials[candidate.trials.size - 1])
   speed = Standing {
     is_lowest: best.speed == first.speed,
     is_highest: best.speed == last.speed,
-    had_others: first.speed < last.speed or not advice.starved_speeds.is_empty(),
+    had_others: first.speed < last.speed or not candidate.starved_speeds.is_empty(),
     is_below_limit: has_enough_photons(
-      advice.photon_rate,
+      candidate.photon_rate,
       best.speed + 1,
       night.sensor.min_photons,
     ),

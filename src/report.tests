@@ -1,3 +1,4 @@
+import ./advice { Candidate }
 import ./blur { Blur }
 import ./mirror { Mirror }
 import ./night { Control, Telescope }
@@ -17,8 +18,9 @@ fn sample_advice() -> Advice {
     blur: Blur { lag: 900, noise: 1600, offset: 0, detail: 14_400 },
   }
 
-  Advice {
-    recommended: best,
+  candidate = Candidate {
+    star: small_night().stars()[0],
+    photon_rate: 30_000.0,
     trials: [
       Trial {
         speed: 200,
@@ -37,12 +39,25 @@ fn sample_advice() -> Advice {
         blur: Blur { lag: 100, noise: 5100, offset: 0, detail: 14_400 },
       },
     ],
-    unstable_gains: [0.9, 1.0],
     starved_speeds: [],
+  }
+
+  Advice {
+    recommended: first_star(best),
+    candidates: [candidate],
+    unstable_gains: [0.9, 1.0],
     baselines: Baselines { flat: 640_000, instant: 14_400, unlimited: 10_000 },
     lenslet_count: 12,
-    photon_rate: 30_000.0,
   }
+}
+
+fn sample_trial(at: Int) -> Trial { sample_advice().candidates[0].trials[at] }
+
+fn first_star(trial: Trial) -> Choice { Choice { star: 0, trial } }
+
+// Returns the sample's candidates, had these been the trials.
+fn having_tried(take trials: List<Trial>) -> List<Candidate> {
+  [Candidate { ..sample_advice().candidates[0], trials }]
 }
 
 test "a recommendation comes with its budget and the best gain at each speed" {
@@ -85,7 +100,8 @@ test "without a recommendation, it says why and marks nothing as best" {
 
   var unstable = small_night()
   unstable.control.gains = useless.unstable_gains
-  expect text(unstable, run, Advice { ..useless, trials: [] }, lists_all: false).lines()[0]
+  expect text(unstable, run, Advice { ..useless, candidates: having_tried([]) }, lists_all: false)
+      .lines()[0]
     == "No recommendation: no gain passes the delay stability check."
 }
 
@@ -93,7 +109,7 @@ test "a higher gain is suggested if the stability check leaves room for one" {
   // The best is 0.5 and the limit is 0.8, whether or not gains beyond it were listed too.
   sample = sample_advice()
   unstable_gains = each(List<stability.Gain>(), sample.unstable_gains)
-  advice = Advice { ..sample, recommended: sample.trials[1], unstable_gains }
+  advice = Advice { ..sample, recommended: first_star(sample_trial(1)), unstable_gains }
   expect cautions(small_night(), run, advice) == [
     "The best speed is the lowest that was tried, so a lower one may do better.",
     "The best gain is the highest that was tried, so a higher one may do better.",
@@ -120,7 +136,7 @@ test "given a choice of gains, the report says if the search stopped short of th
   tonight = Night { ..small_night(), control }
   brief = Run { seed: 1, seconds: 0.1, snapshot_count: 4 }
   tuned = advice.advise(tonight, brief)
-  best = tuned.recommended else return
+  best = tuned.recommended?.trial else return
 
   passes = gains.filter(gain => stability.is_stable(gain, delay_frames))
   had_choice = gains.any(gain => gain != best.gain)
@@ -145,7 +161,7 @@ test "speeds and gains get a caution at each end of those tried where there's ro
   tonight.control.speeds_hz = speed_steps.map(step => 100 + step)
   tonight.control.gains = gain_steps.map(step => F64(step) / 5.0)
   tuned = advice.advise(tonight, Run { seed: 1, seconds: 0.1, snapshot_count: 1 })
-  for best in tuned.trials {
+  for best in tuned.candidates[0].trials {
     var expected = List<Text>()
     for (setting, listed, value, limit) in [
       ("speed", tonight.control.speeds_hz.map(speed => F64(speed)), F64(best.speed), F64(top)),
@@ -165,21 +181,34 @@ test "speeds and gains get a caution at each end of those tried where there's ro
       }
     }
 
-    expect cautions(tonight, Run { ..run, seconds: 60.0 }, Advice { ..tuned, recommended: best })
-      == expected
+    expect cautions(
+      tonight,
+      Run { ..run, seconds: 60.0 },
+      Advice { ..tuned, recommended: first_star(best) },
+    ) == expected
   }
 }
 
 test "a setting that's listed alone gets no caution, unless the run is too short for it" {
-  advice = Advice { ..sample_advice(), trials: [sample_advice().trials[2]], unstable_gains: [] }
+  advice = Advice {
+    ..sample_advice(),
+    candidates: having_tried([sample_trial(2)]),
+    unstable_gains: [],
+  }
+
   expect cautions(small_night(), run, advice) == []
   expect cautions(small_night(), Run { ..run, seconds: 0.15 }, advice) == [too_short]
 }
 
 // Advice from trying just one setting.
 fn only(speed: night.Speed, gain: stability.Gain) -> Advice {
-  best = Trial { ..sample_advice().trials[0], speed, gain }
-  Advice { ..sample_advice(), recommended: best, trials: [best], unstable_gains: [] }
+  best = Trial { ..sample_trial(0), speed, gain }
+  Advice {
+    ..sample_advice(),
+    recommended: first_star(best),
+    candidates: having_tried([best]),
+    unstable_gains: [],
+  }
 }
 
 test "a loop that's still ringing from its start hasn't settled" {
@@ -275,15 +304,21 @@ test "a longer run isn't suggested if noise or the mirror is why no setting help
 }
 
 test "the printed gain reads back as exactly the one that passed the check" (gain: stability.Gain) {
-  line = instruction(Trial { ..sample_advice().trials[0], gain })
+  line = instruction(Trial { ..sample_trial(0), gain })
   expect line.trim_prefix("Run the loop at 200 Hz with a gain of ").trim_suffix(".\n").to_float()
     == gain
 }
 
 test "a higher gain isn't suggested if the best is the highest that passes" {
-  low = sample_advice().trials[2]
+  low = sample_trial(2)
   best = Trial { ..low, gain: 0.8 }
-  advice = Advice { ..sample_advice(), recommended: best, trials: [low, best], unstable_gains: [] }
+  advice = Advice {
+    ..sample_advice(),
+    recommended: first_star(best),
+    candidates: having_tried([low, best]),
+    unstable_gains: [],
+  }
+
   expect cautions(small_night(), run, advice) == []
 }
 
