@@ -1,6 +1,6 @@
 import ./blur { Blur }
 import ./night { Atmosphere, Control, GuideStar, Layer, MirrorLayout, SensorLayout, Telescope }
-import ./samples { small_json, small_night }
+import ./samples { small_json, small_night, with_stars }
 
 const short_run = Run { seed: 1, seconds: 0.5, snapshot_count: 32 }
 
@@ -87,6 +87,60 @@ test "a seed gives the same advice again, and a trial doesn't depend on what els
     == [advice.candidates[0].trials[3]]
 }
 
+const brief_run = Run { seed: 1, seconds: 0.1, snapshot_count: 4 }
+
+// The faintest of these stars lose one speed or both, and a third are on the target.
+data Drawn { faintness: Sixth, offset: Sixth, bearing: Sixth }
+type Sixth = Int where 0 <= it <= 5
+
+fn Drawn.star(self, name: night.Name) -> Star {
+  Star {
+    name,
+    magnitude: 12.0 + F64(@faintness),
+    offset_arcsec: [0.0, 0.0, 1.0, 5.0, 40.0, 600.0][@offset],
+    toward_deg: 60.0 * F64(@bearing),
+  }
+}
+
+test "a star's numbers don't depend on which other stars are listed, or on their order" (
+  drawn: [Drawn; 3],
+) {
+  stars = List.filled_by(3, i => drawn[i].star("{i}"))
+  together = advise(with_stars(stars), brief_run)
+  expect advise(with_stars(stars.reversed()), brief_run).candidates
+    == together.candidates.reversed()
+  for i, star in stars {
+    alone = advise(with_stars([star]), brief_run)
+    expect alone.candidates == [together.candidates[i]] and alone.baselines == together.baselines
+  }
+}
+
+test "a star on the target, or under air at no height, gets the numbers of a guide_star" (
+  other: Drawn,
+  drawn: Drawn,
+) {
+  star = drawn.star("B")
+  var tonight = with_stars([other.star("A"), star])
+  if star.offset_arcsec > 0.0 { tonight.atmosphere.layers[0].height_m = 0.0 }
+  lone = Night { ..small_night(), guide_star: GuideStar { magnitude: star.magnitude } }
+  expect advise(tonight, brief_run).candidates[1]
+    == Candidate { ..advise(lone, brief_run).candidates[0], star }
+}
+
+test "a near star beats a brighter one that's far off, and each has its own speeds" {
+  advice = advise(
+    with_stars([
+      Star { name: "far", magnitude: 5.0, offset_arcsec: 35.0, toward_deg: 0.0 },
+      Star { name: "near", magnitude: 12.0, offset_arcsec: 2.0, toward_deg: 0.0 },
+      Star { name: "faint", magnitude: 16.0, offset_arcsec: 1.0, toward_deg: 0.0 },
+    ]),
+    short_run,
+  )
+  expect advice.recommended?.star == 1
+  expect advice.candidates.map(each => (each.trials.size, each.starved_speeds.size))
+    == [(4, 0), (4, 0), (2, 1)]
+}
+
 // Ends of the ranges that the night's file allows. Only the grids and the speed are kept small.
 type End = low | high
 
@@ -98,7 +152,7 @@ type FewLenslets = Int where 1 <= it <= 6
 type FewActuators = Int where 2 <= it <= 6
 
 test "any mix of extremes gives advice that's safe, or none" (
-  ends: [End; 10],
+  ends: [End; 12],
   lenslets_across: FewLenslets,
   actuators_across: FewActuators,
   delay_frames: Delay,
@@ -108,6 +162,14 @@ test "any mix of extremes gives advice that's safe, or none" (
     weight: ends[0].of(1e-300, 1e9),
     wind_m_s: ends[1].of(0.0, 500.0),
     toward_deg: 45.0,
+    height_m: ends[10].of(0.0, 100_000.0),
+  }
+
+  star = Star {
+    name: "A",
+    magnitude: ends[5].of(-5.0, 30.0),
+    offset_arcsec: ends[11].of(0.0, 600.0),
+    toward_deg: 30.0,
   }
 
   var tonight = Night {
@@ -117,7 +179,7 @@ test "any mix of extremes gives advice that's safe, or none" (
       outer_scale_m: ends[4].of(1.0, 1000.0),
       layers: [layer],
     },
-    guide_star: GuideStar { magnitude: ends[5].of(-5.0, 30.0) },
+    guide_stars: [star],
     sensor: SensorLayout {
       lenslets_across,
       throughput: ends[6].of(0.0001, 1.0),

@@ -9,16 +9,33 @@ import ./stability { Delay, Gain }
 pub data Night {
   telescope: Telescope,
   atmosphere: Atmosphere,
-  guide_star: GuideStar,
+  guide_star: GuideStar? = none,
+  guide_stars: Stars? = none,
   sensor: SensorLayout,
   mirror: MirrorLayout,
   control: Control,
 }
+  where (guide_star is none) != (guide_stars is none),
+    "needs either guide_star or guide_stars, and not both",
+    guide_stars is none or atmosphere.layers.all(layer => layer.height_m is not none),
+    "with guide_stars, each of atmosphere.layers needs a height_m"
 
-pub Night is Json { control as "loop" }
+pub Night is Json {
+  control as "loop"
+  null_is_none = false
+}
 
-// Returns the stars to choose among.
-pub fn Night.stars(self) -> List<Star> { [@guide_star.on_target()] }
+// Returns the stars to choose among. A `guide_star` is on the target.
+pub fn Night.stars(self) -> List<Star> {
+  claim if @guide_stars is some(listed) { identical(result[..], listed[..]) }
+  claim if @guide_star is some(lone) {
+    result.size == 1 and result[0].magnitude == lone.magnitude and result[0].offset_arcsec == 0.0
+  }
+
+  if @guide_stars is some(listed) { return copy listed }
+  lone = @guide_star else panic("a night has one or the other")
+  [Star { name: "this star", magnitude: lone.magnitude, offset_arcsec: 0.0, toward_deg: 0.0 }]
+}
 
 pub data Telescope {
   diameter_m: Diameter,
@@ -57,15 +74,20 @@ pub data GuideStar { magnitude: Magnitude }  // in the R band
 
 // A star that the loop could guide on.
 pub data Star {
-  name: Text,
+  name: Name,
   magnitude: Magnitude,
   offset_arcsec: Offset,  // from the target
   toward_deg: Bearing,    // from the target to the star
 }
 
-pub fn GuideStar.on_target(self) -> Star {
-  Star { name: "this star", magnitude: @magnitude, offset_arcsec: 0.0, toward_deg: 0.0 }
-}
+pub type Stars = List<Star>
+  where 1 <= it.size <= 20, "needs 1 to 20 stars",
+    it.all(star => it.count(other => other.name == star.name) == 1),
+    "each star needs a name of its own"
+
+pub type Name = Text
+  where 1 <= it.size <= 40 and it.bytes.all(byte => byte is ' '..='~'),
+    "must be 1 to 40 printable ASCII characters"
 
 pub type Magnitude = F64 where -5.0 <= it <= 30.0
 pub type Offset = F64 where 0.0 <= it <= 600.0

@@ -1,10 +1,10 @@
-import ./samples { small_json, small_night }
+import ./samples { small_json, small_night, with_stars_json }
 
 const paranal: [u8] = embed "../examples/paranal.json"
 
-// Returns what's wrong with the small night after one change to its text.
-fn complaint(before: Str, after: Str) -> Text {
-  _ = parse(small_json.replace(before, after)) catch e { return "{e}" }
+// Returns what's wrong with a night after one change to its text.
+fn complaint(before: Str, after: Str, source: Str = small_json) -> Text {
+  _ = parse(source.replace(before, after)) catch e { return "{e}" }
   "nothing"
 }
 
@@ -60,4 +60,63 @@ test "a mistake is refused, with its place" {
   expect complaint("[200, 500]", "[]") == `"loop.speeds_hz": needs at least one speed`
   expect complaint("[0.2, 0.5]", "[0.2, 0]") == `"loop.gains[1]": must be 0.001 to 100.0`
   expect complaint("0.8", "1e999") == `"atmosphere.seeing_arcsec": is out of range`
+}
+
+// Returns the text of a night that has a star for each name, which is written as it is in JSON.
+fn named(names: [Text]) -> Text {
+  stars = names.map(name => {
+    `{ "name": "` + name + `", "magnitude": 9, "offset_arcsec": 35, "toward_deg": 40 }`
+  })
+
+  with_stars_json("[{stars.join(", ")}]")
+}
+
+test "guide_stars are read in order, and their names are compared exactly" {
+  names: List<Text> = ["a", "A", "A ", " ~", "x".repeat(40)]
+  expect parse(named(names)).stars()
+    == names.map(name => Star { name, magnitude: 9.0, offset_arcsec: 35.0, toward_deg: 40.0 })
+}
+
+test "there can be 1 to 20 stars" {
+  count = each(0..=21)
+  source = named(List.filled_by(count, i => "{i}"))
+  expect complaint("35", "600", source)
+    == if 1 <= count <= 20 { "nothing" } else { `"guide_stars": needs 1 to 20 stars` }
+}
+
+test "a name that's empty, too long or not printable ASCII is refused" {
+  name = each("", "x".repeat(41), `a\n`, `\u001f`, `\u007f`, "α Cen")
+  expect complaint(`"B"`, "\"{name}\"", named(["A", "B"]))
+    == `"guide_stars[1].name": must be 1 to 40 printable ASCII characters`
+}
+
+test "a mistake in guide_stars is refused, and names the field" {
+  source = named(["A", "B", "C"])
+  expect complaint(`"C"`, `"A"`, source) == `"guide_stars": each star needs a name of its own`
+  expect complaint("35", each("-1", "600.5"), source)
+    == `"guide_stars[0].offset_arcsec": must be 0.0 to 600.0`
+  expect complaint("40", "361", source) == `"guide_stars[0].toward_deg": must be -360.0 to 360.0`
+  expect complaint("9", "31", source) == `"guide_stars[0].magnitude": must be -5.0 to 30.0`
+  for field, written in Map.of_pairs([
+    ("name", `"name": "A",`),
+    ("magnitude", `"magnitude": 9,`),
+    ("offset_arcsec", `"offset_arcsec": 35,`),
+    ("toward_deg", `, "toward_deg": 40`),
+  ]) {
+    expect complaint(written, "", source) == "\"guide_stars[0].{field}\": is needed"
+  }
+}
+
+test "with guide_stars, every layer needs a height, even one with no weight" {
+  added = `60 }, { "weight": 0, "wind_m_s": 1, "toward_deg": 0 }`
+  expect complaint("60 }", added, named(["A"]))
+    == "with guide_stars, each of atmosphere.layers needs a height_m"
+}
+
+test "a night has guide_star or guide_stars, and not both" {
+  lone = `"guide_star": { "magnitude": 11 },`
+  message = "needs either guide_star or guide_stars, and not both"
+  expect complaint(lone, "") == message
+  expect complaint(`"sensor"`, lone + `"sensor"`, named(["A"])) == message
+  expect complaint(lone, lone + `"guide_stars": null,`) == `"guide_stars": is null`
 }

@@ -1,7 +1,7 @@
 import ./advice { Candidate }
 import ./blur { Blur }
 import ./mirror { Mirror }
-import ./night { Control, Telescope }
+import ./night { Control, GuideStar, Telescope }
 import ./samples { small_json, small_night }
 import ./servo { Servo }
 import ./simulation { Baselines }
@@ -255,7 +255,7 @@ test "a night that any stable loop would sharpen isn't given up on for want of t
 ) {
   var tonight = small_night()
   tonight.atmosphere.layers[0].wind_m_s = 0.0
-  tonight.guide_star.magnitude = 0.0
+  tonight.guide_star = GuideStar { magnitude: 0.0 }
   gain = max(stability.highest_gain(delay_frames) * (F64(share) / 100.0), 0.001)
   report = brief_report(tonight, Control { delay_frames, speeds_hz: [3 * speed], gains: [gain] })
   expect report.starts_with("Run the loop") or report.contains(too_short)
@@ -269,7 +269,8 @@ test "a speed is in the table if it has enough photons, and is otherwise named a
   listed: [Hundredths; 4],
 ) {
   var tonight = small_night()
-  tonight.guide_star.magnitude = 12.01 + F64(faintness) / 10.0
+  magnitude = 12.01 + F64(faintness) / 10.0
+  tonight.guide_star = GuideStar { magnitude }
   tonight.sensor.min_photons = F64(least) / 10.0
   speeds_hz: List<night.Speed> = listed.map(hundredths => 3 * hundredths)
   lines = brief_report(tonight, Control { delay_frames: 2, speeds_hz, gains: [0.3] })
@@ -277,7 +278,7 @@ test "a speed is in the table if it has enough photons, and is otherwise named a
     .map(line => copy line.trim())
 
   // A lenslet has a quarter of a square meter, and detects 30% of the light.
-  in_a_second = 0.25 * 0.3 * (10.0).pow(10.0 - tonight.guide_star.magnitude / 2.5)
+  in_a_second = 0.25 * 0.3 * (10.0).pow(10.0 - magnitude / 2.5)
   top = (in_a_second / tonight.sensor.min_photons).floor()
   var left_out = List<Text>()
   for speed in 1..=300 {

@@ -1,6 +1,6 @@
 // What the tests share: a telescope that is small enough to simulate quickly, and plain helpers.
 import ./air { Wave }
-import ./night { Night }
+import ./night { Night, Star }
 import ./pupil { Grid }
 
 pub const small_json = """
@@ -19,6 +19,19 @@ pub const small_json = """
 
 pub fn small_night() -> Night {
   night.parse(small_json) catch e { panic("{e}") }
+}
+
+// Returns the small night's text with its layer at 10 km, and with these guide_stars.
+pub fn with_stars_json(stars: Str) -> Text {
+  small_json
+    .replace(`"weight": 1`, `"weight": 1, "height_m": 10000`)
+    .replace(`"guide_star": { "magnitude": 11 }`, "\"guide_stars\": {stars}")
+}
+
+pub fn with_stars(take stars: List<Star>) -> Night {
+  var tonight = small_night()
+  tonight.atmosphere.layers[0].height_m = 10_000.0
+  Night { ..tonight, guide_star: none, guide_stars: stars }
 }
 
 // Adds up the waves at one place and time, in the obvious way.

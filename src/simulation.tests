@@ -22,7 +22,7 @@ fn outcome(changes: [(Str, Str)], speed: Speed = 500, gain: Gain = 0.4) -> (Blur
 
   tonight = night.parse(source)
   rig = Rig.new(tonight, short_run)
-  (rig.try_star(tonight.guide_star.on_target(), speed, [gain])[0].blur, rig.baselines())
+  (rig.try_star(tonight.stars()[0], speed, [gain])[0].blur, rig.baselines())
 }
 
 const bright = (`"magnitude": 11`, `"magnitude": -5`)
