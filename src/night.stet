@@ -25,6 +25,8 @@ pub Night is Json {
   null_is_none = false
 }
 
+pub fn Night.has_star_list(self) -> Bool { @guide_stars is not none }
+
 // Returns the stars to choose among. A `guide_star` is on the target.
 pub fn Night.stars(self) -> List<Star> {
   claim if @guide_stars is some(listed) { identical(result[..], listed[..]) }

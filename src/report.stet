@@ -1,6 +1,6 @@
 // Words the advice for the operator.
 import unicode
-import ./advice { Advice, Choice }
+import ./advice { Advice, Candidate, Choice }
 import ./air
 import ./blur { strehl_ratio }
 import ./night { Night }
@@ -8,18 +8,18 @@ import ./sensor { has_enough_photons, top_speed }
 import ./simulation { Run, Trial }
 import ./stability { highest_gain, is_stable, runaway_gain }
 
-// With `lists_all`, the table has every trial, and not just the best at each speed.
+// With `lists_all`, the table has every trial, and not just the best for each star or speed.
 pub fn text(night: Night, run: Run, advice: Advice, lists_all: Bool) -> Text {
-  // The first line gives the recommended setting, or says that there's none.
+  // The first line gives the recommended star and setting, or says that there's none.
   claim if advice.recommended is some(best) {
-    result.starts_with(instruction(best.trial))
+    result.starts_with(instruction(night, advice, best))
   } else {
     result.starts_with("No recommendation: ")
   }
 
   var sections = List<Text>()
   if advice.recommended is some(best) {
-    sections.push(instruction(best.trial))
+    sections.push(instruction(night, advice, best))
     sections.push(budget(night, advice, best.trial))
   } else {
     sections.push("No recommendation: {refusal(night, advice)}.\n")
@@ -36,8 +36,10 @@ fn has_trials(advice: Advice) -> Bool {
   advice.candidates.any(candidate => not candidate.trials.is_empty())
 }
 
-fn instruction(best: Trial) -> Text {
-  "Run the loop at {best.speed} Hz with a gain of {best.gain}.\n"
+fn instruction(night: Night, advice: Advice, best: Choice) -> Text {
+  setting = "the loop at {best.trial.speed} Hz with a gain of {best.trial.gain}"
+  if not night.has_star_list() { return "Run {setting}.\n" }
+  "Guide on {advice.candidates[best.star].star.name}, and run {setting}.\n"
 }
 
 fn refusal(night: Night, advice: Advice) -> Text {
@@ -45,7 +47,10 @@ fn refusal(night: Night, advice: Advice) -> Text {
     return "no gain passes the delay stability check"
   }
 
-  if not has_trials(advice) { return "the star is too faint for every speed" }
+  if not has_trials(advice) {
+    return "{if night.has_star_list() { "every" } else { "the" }} star is too faint for every speed"
+  }
+
   "no setting does better than a flat mirror, which leaves {rms(advice.baselines.flat)} nm rms"
 }
 
@@ -60,12 +65,13 @@ fn budget(night: Night, advice: Advice, best: Trial) -> Text {
   blur = best.blur
   summary = "That leaves {rms(blur.total())} nm rms of the air's {rms(advice.baselines.flat)} nm, "
     + "for a Strehl ratio of {strehl(night, best)} at {night.telescope.science_wavelength_nm} nm.\n"
-  (lag, noise, _, detail) = blur.percents() else return summary
-  rows = [
+  (lag, noise, offset, detail) = blur.percents() else return summary
+  var rows: List<List<Text>> = [
     budget_row("lag", blur.lag, lag),
     budget_row("noise", blur.noise, noise),
-    budget_row("mirror detail", blur.detail, detail),
   ]
+  if night.has_star_list() { rows.push(budget_row("star offset", blur.offset, offset)) }
+  rows.push(budget_row("mirror detail", blur.detail, detail))
   summary + unicode.format_table(rows, [:left, :right, :right, :left])
 }
 
@@ -78,11 +84,14 @@ fn sharpest(trials: [Trial]) -> Trial {
 }
 
 // Returns the trials that get a row in the table, in order.
-fn shown(advice: Advice, lists_all: Bool) -> List<Choice> {
+fn shown(night: Night, advice: Advice, lists_all: Bool) -> List<Choice> {
   var choices = List<Choice>()
   for star, candidate in advice.candidates {
-    trials = if lists_all {
+    if candidate.trials.is_empty() { continue }
+    trials: List<Trial> = if lists_all {
       copy candidate.trials
+    } else if night.has_star_list() {
+      [sharpest(candidate.trials)]
     } else {
       candidate.trials.chunks_by(trial => trial.speed).map(sharpest)
     }
@@ -90,32 +99,63 @@ fn shown(advice: Advice, lists_all: Bool) -> List<Choice> {
     choices.append(trials.map(trial => Choice { star, trial }))
   }
 
+  // The sort is stable, so stars that tie stay in the file's order.
+  if night.has_star_list() and not lists_all {
+    choices.sort_by(choice => choice.trial.blur.total())
+  }
+
   choices
 }
 
+// The table's columns, of which two are only shown if there's a list of stars.
+table Column | heading: Str | align: unicode.Align | needs_star_list: Bool {
+  star       | "star"       | :left                | true
+  speed      | "Hz"         | :right               | false
+  photons    | "photons"    | :right               | false
+  gain       | "gain"       | :right               | false
+  blur       | "blur"       | :right               | false
+  lag        | "lag"        | :right               | false
+  noise      | "noise"      | :right               | false
+  offset     | "offset"     | :right               | true
+  detail     | "detail"     | :right               | false
+  strehl     | "Strehl"     | :right               | false
+}
+
+fn Column.cell(self, night: Night, candidate: Candidate, trial: Trial) -> Text {
+  match self {
+    :star => candidate.star.name
+    :speed => "{trial.speed}"
+    :photons => (candidate.photon_rate / F64(trial.speed)).to_fixed(1)
+    :gain => "{trial.gain}"
+    :blur => rms(trial.blur.total())
+    :lag => rms(trial.blur.lag)
+    :noise => rms(trial.blur.noise)
+    :offset => rms(trial.blur.offset)
+    :detail => rms(trial.blur.detail)
+    :strehl => strehl(night, trial)
+  }
+}
+
 fn trial_table(night: Night, advice: Advice, lists_all: Bool) -> Text {
-  var rows: List<List<Text>> = [
-    ["Hz", "photons", "gain", "blur", "lag", "noise", "detail", "Strehl"],
-  ]
-  for choice in shown(advice, lists_all) {
-    (candidate, trial) = (advice.candidates[choice.star], choice.trial)
-    var row: List<Text> = [
-      "{trial.speed}",
-      (candidate.photon_rate / F64(trial.speed)).to_fixed(1),
-      "{trial.gain}",
-      rms(trial.blur.total()),
-      rms(trial.blur.lag),
-      rms(trial.blur.noise),
-      rms(trial.blur.detail),
-      strehl(night, trial),
-    ]
+  columns = Column.all.filter(column => night.has_star_list() or not column.needs_star_list)
+  var rows: List<List<Text>> = [columns.map(column => copy column.heading)]
+  for choice in shown(night, advice, lists_all) {
+    var row =
+      columns.map(column => column.cell(night, advice.candidates[choice.star], choice.trial))
     if advice.recommended == choice { row.push("<- best") }
     rows.push(row)
   }
 
-  title = if lists_all { "Every stable setting" } else { "The best gain at each speed" }
+  title = if lists_all {
+    "Every stable setting"
+  } else if night.has_star_list() {
+    "The best setting for each star"
+  } else {
+    "The best gain at each speed"
+  }
+
   "{title} (photons for each lenslet and frame, blur in nm rms):\n"
-    + unicode.format_table(rows, List.filled(rows[0].size, unicode.Align.right))
+    + unicode.format_table(rows, columns.map(column => column.align))
 }
 
 fn remarks(night: Night, advice: Advice) -> List<Text> {
@@ -152,14 +192,14 @@ fn remarks(night: Night, advice: Advice) -> List<Text> {
 const unsettled =
   "The run is too short for so slow a loop to settle, which adds lag. Raise --seconds."
 
-// Says where a better setting may have been missed.
+// Says where a better setting for the recommended star may have been missed.
 fn cautions(night: Night, run: Run, advice: Advice) -> List<Text> {
   delay = night.control.delay_frames
   choice = advice.recommended else {
     // More time can only take away lag, so it's no use if the other parts are already too large.
     needs_time = advice.candidates.any(candidate => {
       candidate.trials.any(trial => {
-        trial.blur.noise + trial.blur.detail < advice.baselines.flat
+        trial.blur.noise + trial.blur.offset + trial.blur.detail < advice.baselines.flat
           and not trial.has_settled(delay, run)
       })
     })

@@ -1,8 +1,7 @@
-import ./advice { Candidate }
 import ./blur { Blur }
 import ./mirror { Mirror }
-import ./night { Control, GuideStar, Telescope }
-import ./samples { small_json, small_night }
+import ./night { Control, GuideStar, Star, Telescope }
+import ./samples { small_json, small_night, with_stars }
 import ./servo { Servo }
 import ./simulation { Baselines }
 
@@ -305,7 +304,7 @@ test "a longer run isn't suggested if noise or the mirror is why no setting help
 }
 
 test "the printed gain reads back as exactly the one that passed the check" (gain: stability.Gain) {
-  line = instruction(Trial { ..sample_trial(0), gain })
+  line = instruction(small_night(), sample_advice(), first_star(Trial { ..sample_trial(0), gain }))
   expect line.trim_prefix("Run the loop at 200 Hz with a gain of ").trim_suffix(".\n").to_float()
     == gain
 }
@@ -333,4 +332,112 @@ test "the Strehl ratio is for the stated wavelength" {
   telescope = Telescope { diameter_m: 2.0, science_wavelength_nm: 1100.0 }
   report = text(Night { ..small_night(), telescope }, run, sample_advice(), lists_all: false)
   expect report.contains("for a Strehl ratio of 0.58 at 1100 nm.")
+}
+
+fn star(take name: night.Name, magnitude: night.Magnitude = 11.0) -> Star {
+  Star { name, magnitude, offset_arcsec: 30.0, toward_deg: 0.0 }
+}
+
+fn off_target(speed: night.Speed, gain: stability.Gain, offset: blur.Variance) -> Trial {
+  Trial { speed, gain, blur: Blur { lag: 900, noise: 1600, offset, detail: 14_400 } }
+}
+
+// The first star isn't the best, the next two tie, and the last is too faint to try.
+fn several_stars() -> (Night, Advice) {
+  near: List<Trial> = [off_target(200, 0.2, 2700), off_target(200, 0.5, 2700)]
+  candidates: List<Candidate> = [
+    Candidate {
+      star: star("HD 1234"),
+      photon_rate: 30_000.0,
+      trials: [off_target(200, 0.2, 250_000), off_target(500, 0.2, 160_000)],
+      starved_speeds: [],
+    },
+    Candidate { star: star("Z"), photon_rate: 400.0, trials: near, starved_speeds: [500] },
+    Candidate { star: star("A"), photon_rate: 200.0, trials: near, starved_speeds: [500] },
+    Candidate { star: star("dim"), photon_rate: 0.5, trials: [], starved_speeds: [200, 500] },
+  ]
+  advice = Advice { ..sample_advice(), recommended: Choice { star: 1, trial: near[0] }, candidates }
+  (with_stars(advice.candidates.map(each => copy each.star)), advice)
+}
+
+test "with guide_stars, it names the star, and has a row for each that was tried" {
+  (tonight, advice) = several_stars()
+  expect text(tonight, run, advice, lists_all: false) == """
+    Guide on Z, and run the loop at 200 Hz with a gain of 0.2.
+
+    That leaves 140 nm rms of the air's 800 nm, for a Strehl ratio of 0.85 at 2200 nm.
+      lag             30 nm   5%  ###
+      noise           40 nm   8%  ####
+      star offset     52 nm  14%  #######
+      mirror detail  120 nm  73%  #####################################
+
+    The best setting for each star (photons for each lenslet and frame, blur in nm rms):
+    star      Hz  photons  gain  blur  lag  noise  offset  detail  Strehl
+    Z        200      2.0   0.2   140   30     40      52     120    0.85  <- best
+    A        200      1.0   0.2   140   30     40      52     120    0.85
+    HD 1234  500     60.0   0.2   421   30     40     400     120    0.24
+
+    With a delay of 2 frames, the loop runs away at a gain of 1, and gains up to 0.8 pass the check.
+    Gains that fail it weren't tried: 0.9, 1.
+    The sensor's least photon count is 1, which Z gives up to 400 Hz. Faster speeds weren't tried: 500.
+    The sensor's least photon count is 1, which A gives up to 200 Hz. Faster speeds weren't tried: 500.
+    The sensor's least photon count is 1, which dim gives up to 0 Hz. Faster speeds weren't tried: 200, 500.
+    Dead actuators or limited travel raise the mirror's detail from 100 to 120 nm.
+    The best speed is the lowest that was tried, so a lower one may do better.
+    The best speed is the highest that was tried, so a higher one may do better.
+    The best gain is the lowest that was tried, so a lower one may do better.
+
+    Simulated 1.5 s with seed 7: r0 is 12.6 cm, and the sensor has 12 lit lenslets.
+
+    """
+}
+
+test "the full table goes star by star, in the file's order" {
+  (tonight, advice) = several_stars()
+  expect trial_table(tonight, advice, lists_all: true) == """
+    Every stable setting (photons for each lenslet and frame, blur in nm rms):
+    star      Hz  photons  gain  blur  lag  noise  offset  detail  Strehl
+    HD 1234  200    150.0   0.2   517   30     40     500     120    0.11
+    HD 1234  500     60.0   0.2   421   30     40     400     120    0.24
+    Z        200      2.0   0.2   140   30     40      52     120    0.85  <- best
+    Z        200      2.0   0.5   140   30     40      52     120    0.85
+    A        200      1.0   0.2   140   30     40      52     120    0.85
+    A        200      1.0   0.5   140   30     40      52     120    0.85
+
+    """
+}
+
+test "a higher speed isn't suggested at the recommended star's own top speed" {
+  (tonight, advice) = several_stars()
+  recommended = Choice { star: 2, trial: advice.candidates[2].trials[0] }
+  expect cautions(tonight, run, Advice { ..advice, recommended }) == [
+    "The best speed is the lowest that was tried, so a lower one may do better.",
+    "The best gain is the lowest that was tried, so a lower one may do better.",
+  ]
+}
+
+test "a longer run is suggested just if some star's noise, offset and detail beat a flat mirror" {
+  // Those of the second star add up to 18,700, and the first star's to far more.
+  (tonight, advice) = several_stars()
+  flat = each(18_700, 18_701)
+  useless = Advice {
+    ..advice,
+    recommended: none,
+    baselines: Baselines { ..advice.baselines, flat },
+  }
+
+  expect cautions(tonight, Run { ..run, seconds: 0.1 }, useless)
+    == if flat > 18_700 { [too_short] } else { [] }
+}
+
+test "the stars are blamed if none has a speed left, unless no gain passes either" {
+  (magnitude, gain, reason) = each(
+    (20.0, 0.3, "every star is too faint for every speed."),
+    (20.0, 0.9, "no gain passes the delay stability check."),
+    (11.0, 0.3, "no setting does better than a flat mirror"),
+  )
+  var tonight = with_stars([star("A", 19.0), star("B", magnitude)])
+  tonight.mirror.travel_um = 0.0
+  report = brief_report(tonight, Control { delay_frames: 2, speeds_hz: [500], gains: [gain] })
+  expect report.starts_with("No recommendation: {reason}")
 }
