@@ -3,7 +3,8 @@
 Recommends a loop speed and gain for a telescope's adaptive optics, for tonight's wind and guide
 star. It blows seeded layers of turbulence past the telescope, measures their slopes with photon
 noise, and bends the mirror in a delayed feedback loop, once for each setting. Then it divides the
-blur that's left among lag, noise and the mirror's limited detail.
+blur that's left among lag, noise and the mirror's limited detail. Given several stars near the
+target, it [chooses the star too](#choosing-a-guide-star).
 
     stet build -o tmp/mirrortune
     tmp/mirrortune examples/paranal.json
@@ -40,8 +41,47 @@ On four cores, the example takes about a second. With 40 lenslets across and a m
 takes 7 s, and with 128, the most allowed, two minutes and 700 MB. A mirror that's far finer than its
 sensor takes much longer: 129 actuators across with one lenslet need a quarter of an hour and 2.6 GB.
 
+## Choosing a guide star
+A neighbor's light crosses different air from the target's, so the brightest isn't always the best.
+List the candidates in `guide_stars`, and give each layer a height.
+
+    tmp/mirrortune examples/neighbors.json
+
+That prints:
+
+    Guide on B, and run the loop at 1000 Hz with a gain of 0.1.
+
+    That leaves 299 nm rms of the air's 925 nm, for a Strehl ratio of 0.48 at 2200 nm.
+      lag            129 nm  19%  ##########
+      noise           61 nm   4%  ##
+      star offset    223 nm  55%  ############################
+      mirror detail  140 nm  22%  ###########
+
+    The best setting for each star (photons for each lenslet and frame, blur in nm rms):
+    star    Hz  photons  gain  blur  lag  noise  offset  detail  Strehl
+    B     1000     11.9   0.1   299  129     61     223     140    0.48  <- best
+    C      250      3.0  0.15   363  244    229       0     140    0.34
+    A     1000    188.4   0.6   555   28     49     535     140    0.08
+
+    With a delay of 2 frames, the loop runs away at a gain of 1, and gains up to 0.8 pass the check.
+    Gains that fail it weren't tried: 0.9.
+    The sensor's least photon count is 1, which C gives up to 750 Hz. Faster speeds weren't tried: 1000.
+    The sensor's least photon count is 1, which D gives up to 47 Hz. Faster speeds weren't tried: 250, 500, 1000.
+    Dead actuators or limited travel raise the mirror's detail from 137 to 140 nm.
+    The best speed is the highest that was tried, so a higher one may do better.
+
+    Simulated 2 s with seed 1: r0 is 12.6 cm, and the sensor has 204 lit lenslets.
+
+Each star is tried at every listed speed that it has the photons for, and the cautions are about the
+recommended one. With `--all`, the table has every setting, star by star. Each star takes about as
+long as a run with `guide_star`, and measuring their offsets takes as long as one more.
+
+A star that's upwind sees the air before the target does, so it may lower the lag and even beat a star
+on the target. That advantage rests on the stated winds being right.
+
 ## The night's file
-Copy [examples/paranal.json](examples/paranal.json). A field without a default is required.
+Copy [examples/paranal.json](examples/paranal.json) or [examples/neighbors.json](examples/neighbors.json).
+A field without a default is required, and a file has either `guide_star` or `guide_stars`.
 
 | Section | Field | Default | Meaning |
 |-|-|-|-|
@@ -50,8 +90,12 @@ Copy [examples/paranal.json](examples/paranal.json). A field without a default i
 | | `science_wavelength_nm` | 2200 | Only for the Strehl ratio |
 | `atmosphere` | `seeing_arcsec` | | The turbulence's strength, at 500 nm along the line of sight |
 | | `outer_scale_m` | 25 | |
-| | `layers` | | Each has a relative `weight`, a `wind_m_s`, and the bearing that it blows `toward_deg` |
-| `guide_star` | `magnitude` | | In the R band |
+| | `layers` | | Each has a relative `weight`, a `wind_m_s`, and the bearing that it blows `toward_deg`. With `guide_stars`, each also needs a `height_m`, its distance along the line of sight, from 0 to 100,000 |
+| `guide_star` | `magnitude` | | In the R band. This star is the target itself, so heights have no effect |
+| or `guide_stars`, a list of 1 to 20 | `name` | | 1 to 40 printable ASCII characters, and no two alike |
+| | `magnitude` | | In the R band |
+| | `offset_arcsec` | | From the target, 0 to 600 |
+| | `toward_deg` | | The bearing from the target to the star, clockwise from north as a wind's is |
 | `sensor` | `lenslets_across` | | A square Shack-Hartmann grid. Lenslets that are at least half lit are used |
 | | `throughput` | 0.3 | The share of the star's light that's detected |
 | | `read_noise_e` | 0 | Electrons for each pixel and frame |
@@ -63,14 +107,16 @@ Copy [examples/paranal.json](examples/paranal.json). A field without a default i
 | | `speeds_hz` | | The frame rates to try |
 | | `gains` | 0.01 to 1.6 | The gains to try |
 
-The star's top speed is the highest whole number of Hz at which the table's photon count, before
+A star's top speed is the highest whole number of Hz at which the table's photon count, before
 rounding, is at least `min_photons`. Faster speeds aren't tried, and the report names them and the top
 speed. With a `min_photons` of 0 there's no top speed.
 
 ## Reading the blur
-The parts add up as squares, and the percents are shares of that sum.
-- **Mirror detail** is what this mirror and sensor would leave with no lag and no noise.
+Blur is judged on the target. The parts add up as squares, and the percents are shares of that sum.
+- **Mirror detail** is what this mirror and sensor would leave on the target with no lag and no noise.
 - **Noise** is what photon and read noise add to the blur of the same loop without them.
+- **Star offset** is how far what remains exceeds the blur of the same noiseless loop guided on the
+  target itself, or 0 if it doesn't. It's only shown with `guide_stars`.
 - **Lag** is the rest. It comes from the delay, the length of a frame and a gentle gain.
 
 Every setting is judged after the same first quarter of the run. So in almost still air, a gentle gain
@@ -78,9 +124,8 @@ can lose unfairly, because it hasn't yet settled, and the report doesn't warn of
 longer run, with `--seconds`.
 
 The air is frozen von Kármán turbulence, the sensor is linear with Gaussian centroid noise, and the
-loop is a pseudo-open-loop integrator. There's no sky background, scintillation or vibration, and the
-target is the guide star itself. So expect a real telescope to do somewhat worse, above all with only
-a few photons for each lenslet and frame.
+loop is a pseudo-open-loop integrator. There's no sky background, scintillation or vibration. So expect
+a real telescope to do somewhat worse, above all with only a few photons for each lenslet and frame.
 
 ## What's proved, and what's tested
 Proved, for every night that the file allows and every run that finishes:
