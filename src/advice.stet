@@ -1,6 +1,6 @@
 // Tries the night's stars and settings, and chooses one of each.
 import ./blur { Variance }
-import ./night { Night, Speed, Star }
+import ./night { MinPhotons, Night, Speed, Star }
 import ./sensor { has_enough_photons }
 import ./simulation { Baselines, Rig, Run, TargetBlurs, Trial }
 import ./stability { Delay, Gain, is_stable, textbook_limit }
@@ -161,6 +161,64 @@ fn try_settings(
   trials
 }
 
+// Whether the star was tried with each gain at each speed that it has the photons for, and at no
+// other setting, and the other speeds are those that it's said to be too faint for.
+spec fn Candidate.is_complete(self, speeds: [Speed], gains: [Gain], least: MinPhotons) -> Bool {
+  is_in_order(@trials)
+    and every speed in speeds {
+      if @photon_rate / F64(speed) >= least {
+        every gain in gains { is_tried(@trials, speed, gain) }
+      } else {
+        @starved_speeds.has(speed)
+      }
+    }
+    and every trial in @trials {
+      speeds.has(trial.speed) and gains.has(trial.gain) and @photon_rate / F64(trial.speed) >= least
+    }
+    and every speed in @starved_speeds {
+      speeds.has(speed) and not (@photon_rate / F64(speed) >= least)
+    }
+}
+
+// Whether the photons and the blurs are those of this star on this rig.
+spec fn Candidate.is_genuine(self, rig: Rig, baselines: Baselines) -> Bool {
+  identical(@photon_rate, rig.sensor.photons(@star.magnitude, 1.0)) and every trial in @trials {
+    trial.blur == rig.plain_blur(@star, trial.speed, trial.gain, baselines)
+  }
+}
+
+// Tries a star at each of the speeds that it has the photons for.
+fn try_star(
+  rig: Rig,
+  star: Star,
+  speeds: [Speed],
+  gains: [Gain],
+  least: MinPhotons,
+  baselines: Baselines,
+  edit known: TargetBlurs,
+) -> Candidate {
+  proved require rig.agrees_with(known, gains)
+  proved require is_rising(gains)
+  proved require every j in 0..speeds.size {
+    every i in 0..j { speeds[i] < speeds[j] }
+  }
+
+  claim rig.agrees_with(known, gains)
+  claim identical(result.star, star)
+  claim result.is_complete(speeds, gains, least)
+  claim result.is_genuine(rig, baselines)
+
+  // The simulated sensor works however few photons it gets, so its blur wouldn't show a lost spot.
+  photon_rate = rig.sensor.photons(star.magnitude, 1.0)
+  usable_speeds = speeds.filter(speed => has_enough_photons(photon_rate, speed, least))
+  Candidate {
+    star,
+    photon_rate,
+    trials: try_settings(rig, star, usable_speeds, gains, baselines, edit known),
+    starved_speeds: speeds.filter(speed => not has_enough_photons(photon_rate, speed, least)),
+  }
+}
+
 pub fn advise(night: Night, run: Run) -> Advice {
   spec stated_delay = night.control.delay_frames
   spec control = night.control
@@ -299,14 +357,18 @@ pub fn advise(night: Night, run: Run) -> Advice {
   rig = Rig.new(night, run)
   baselines = rig.baselines()
   var candidates = List<Candidate>(), known: TargetBlurs = Map()
-  for star in night.stars() {
-    // The simulated sensor works however few photons it gets, so its blur wouldn't show a lost
-    // spot.
-    (photon_rate, least) = (rig.sensor.photons(star.magnitude, 1.0), night.sensor.min_photons)
-    usable_speeds = speeds.filter(speed => has_enough_photons(photon_rate, speed, least))
-    starved_speeds = speeds.filter(speed => not has_enough_photons(photon_rate, speed, least))
-    trials = try_settings(rig, star, usable_speeds, stable_gains, baselines, edit known)
-    candidates.push(Candidate { star, photon_rate, trials, starved_speeds })
+  least = night.sensor.min_photons
+  stars = night.stars()
+  for done, star in stars {
+    invariant rig.agrees_with(known, stable_gains)
+    invariant candidates.size == done
+    invariant every i, candidate in candidates {
+      identical(candidate.star, stars[i])
+        and candidate.is_complete(speeds, stable_gains, least)
+        and candidate.is_genuine(rig, baselines)
+    }
+
+    candidates.push(try_star(rig, star, speeds, stable_gains, least, baselines, edit known))
   }
 
   Advice {

@@ -26,31 +26,37 @@ spec fn Rig.plain_loop(self, star: Star, speed: Speed, gain: Gain, triplet: Trip
   PlainLoop { start: @flat_mirror, gain, delay: @delay, readings }
 }
 
-// Adds up the blur without noise and with it in the first `count` snapshots. Each meets the mirrors
-// of the frame that it falls in.
-spec fn Rig.plain_sums(
-  self,
-  speed: Speed,
-  quiet: PlainLoop,
-  plus: PlainLoop,
-  minus: PlainLoop,
-  count: Int,
-) -> (F64, F64) {
-  require 0 <= count <= @snapshots.size
-
-  if count == 0 { return (0.0, 0.0) }
-  (quiet_sum, noisy_sum) = @plain_sums(speed, quiet, plus, minus, count - 1)
-  snapshot = @snapshots[count - 1]
+// Returns the blur in a snapshot, which meets the mirror of the frame that it falls in.
+spec fn Rig.plain_left(self, speed: Speed, plain: PlainLoop, snapshot: Snapshot) -> F64 {
   frame = (snapshot.seconds * F64(speed)).floor().to_int() else 0
-  blurs = @judge(snapshot, quiet.shape(frame), plus.shape(frame), minus.shape(frame))
-  (quiet_sum + blurs.0, noisy_sum + blurs.1)
+  @blur_left(snapshot, plain.shape(frame))
 }
 
-spec fn Rig.plain_outcome(self, star: Star, speed: Speed, gain: Gain) -> Outcome {
-  quiet = @plain_loop(star, speed, gain, :quiet)
+// Adds up the blur without noise in the first `count` snapshots.
+spec fn Rig.quiet_sum(self, speed: Speed, quiet: PlainLoop, count: Int) -> F64 {
+  require 0 <= count <= @snapshots.size
+
+  if count == 0 { return 0.0 }
+  @quiet_sum(speed, quiet, count - 1) + @plain_left(speed, quiet, @snapshots[count - 1])
+}
+
+// Does the same for the mean of the two loops that get opposite noise.
+spec fn Rig.noisy_sum(self, speed: Speed, plus: PlainLoop, minus: PlainLoop, count: Int) -> F64 {
+  require 0 <= count <= @snapshots.size
+
+  if count == 0 { return 0.0 }
+  snapshot = @snapshots[count - 1]
+  @noisy_sum(speed, plus, minus, count - 1)
+    + (@plain_left(speed, plus, snapshot) + @plain_left(speed, minus, snapshot)) / 2.0
+}
+
+spec fn Rig.plain_quiet(self, star: Star, speed: Speed, gain: Gain) -> Variance {
+  @average(@quiet_sum(speed, @plain_loop(star, speed, gain, :quiet), @snapshots.size))
+}
+
+spec fn Rig.plain_noisy(self, star: Star, speed: Speed, gain: Gain) -> Variance {
   (plus, minus) = (@plain_loop(star, speed, gain, :plus), @plain_loop(star, speed, gain, :minus))
-  (quiet_sum, noisy_sum) = @plain_sums(speed, quiet, plus, minus, @snapshots.size)
-  Outcome { noisy: @average(noisy_sum), quiet: @average(quiet_sum) }
+  @average(@noisy_sum(speed, plus, minus, @snapshots.size))
 }
 
 pub spec fn Rig.plain_blur(
@@ -60,16 +66,15 @@ pub spec fn Rig.plain_blur(
   gain: Gain,
   baselines: Baselines,
 ) -> Blur {
-  on_star = @plain_outcome(star, speed, gain)
-  on_target = @plain_outcome(target, speed, gain)
-  Blur.divide(on_star.noisy, on_star.quiet, on_target.quiet, baselines.instant)
+  (noisy, quiet) = (@plain_noisy(star, speed, gain), @plain_quiet(star, speed, gain))
+  Blur.divide(noisy, quiet, @plain_quiet(target, speed, gain), baselines.instant)
 }
 
 // Whether all the blurs that are known are those of the plain loops on the target.
 pub spec fn Rig.agrees_with(self, known: TargetBlurs, gains: [Gain]) -> Bool {
   every speed, blurs in known {
     blurs.size == gains.size
-      and every i, blur in blurs { blur == @plain_outcome(target, speed, gains[i]).quiet }
+      and every i, blur in blurs { blur == @plain_quiet(target, speed, gains[i]) }
   }
 }
 
@@ -89,5 +94,25 @@ spec fn Triplets.follow(self, rig: Rig, star: Star, speed: Speed, gain: Gain, co
     and @plus.follows(plus, count)
     and @minus.follows(minus, count)
     and @judged <= rig.snapshots.size
-    and identical((@quiet_sum, @noisy_sum), rig.plain_sums(speed, quiet, plus, minus, @judged))
+    and identical(@quiet_sum, rig.quiet_sum(speed, quiet, @judged))
+    and identical(@noisy_sum, rig.noisy_sum(speed, plus, minus, @judged))
+}
+
+// Without noise, any star on the target is as good as the target itself.
+proof fn same_without_noise(rig: Rig, star: Star, speed: Speed, gain: Gain) {
+  claim if star.offset_arcsec == 0.0 {
+    identical(
+      rig.plain_loop(star, speed, gain, :quiet),
+      rig.plain_loop(target, speed, gain, :quiet),
+    )
+  }
+
+  if star.offset_arcsec == 0.0 {
+    prove every frame: Int {
+      identical(
+        rig.plain_reading(star, speed, frame, :quiet),
+        rig.plain_reading(target, speed, frame, :quiet),
+      )
+    }
+  }
 }

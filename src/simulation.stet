@@ -122,10 +122,6 @@ fn Rig.blur_left(self, snapshot: Snapshot, positions: [F64]) -> F64 {
 
 fn Rig.average(self, sum: F64) -> Variance { round_variance(sum / F64(@snapshots.size)) }
 
-fn Rig.view(self, star: Star, speed: Speed) -> View {
-  @sensor.view(air.toward_star(@waves, star.offset_arcsec, star.toward_deg), 1.0 / F64(speed))
-}
-
 // Returns what the sensor reads, without noise, from the exposure whose middle is at this time.
 fn Rig.signal(self, view: View, seconds: F64) -> List<F64> {
   @reconstructor.positions(view.slopes(seconds))
@@ -158,7 +154,8 @@ fn Rig.noise(self, star: Star, speed: Speed, frame: Int) -> List<F64> {
 }
 
 fn Rig.read_frame(self, view: View, star: Star, speed: Speed, number: Int) -> Frame {
-  proved require identical(view, @view(star, speed))
+  spec crossed = air.toward_star(@waves, star.offset_arcsec, star.toward_deg)
+  proved require identical(view, @sensor.view(crossed, 1.0 / F64(speed)))
   claim result.number == number and result.is_genuine(self, star, speed)
 
   signal = @signal(view, (F64(number) + 0.5) / F64(speed))
@@ -230,9 +227,13 @@ data Outcome { noisy: Variance, quiet: Variance }
 // Runs the loop on one star and at one speed, with each of the gains.
 fn Rig.run_loops(self, star: Star, speed: Speed, gains: [Gain]) -> List<Outcome> {
   claim result.size == gains.size
-  claim every i, outcome in result { outcome == @plain_outcome(star, speed, gains[i]) }
+  claim every i, outcome in result {
+    outcome.noisy == @plain_noisy(star, speed, gains[i])
+      and outcome.quiet == @plain_quiet(star, speed, gains[i])
+  }
 
-  view = @view(star, speed)
+  crossed = air.toward_star(@waves, star.offset_arcsec, star.toward_deg)
+  view = @sensor.view(crossed, 1.0 / F64(speed))
   frame_count = @frame_count(speed)
   var loops = gains.map(gain => {
     servo = Servo.new(@flat_mirror, gain, @delay)
@@ -293,6 +294,14 @@ pub fn Rig.try_speed(
   }
 
   outcomes = @run_loops(star, speed, gains)
+  prove every gain in gains {
+    if star.offset_arcsec == 0.0 {
+      @plain_quiet(star, speed, gain) == @plain_quiet(target, speed, gain)
+    }
+  } by {
+    same_without_noise(self, star, speed, gain)
+  }
+
   on_target = known.get_or_insert_by(speed, () => {
     if star.offset_arcsec == 0.0 { return outcomes.map(outcome => outcome.quiet) }
     @run_loops(target, speed, gains).map(outcome => outcome.quiet)
