@@ -134,20 +134,24 @@ Proved, for every night that the file allows and every run that finishes:
 - **The delay.** The loop leaves the mirror alone until a measurement is as many frames old as its
   delay, and from then on corrects it by just the measurement of that age. Nothing that the sensor
   reads later has any effect on that frame.
-- **The trials.** Every stated speed that has enough photons is tried once with every stated gain
-  that passes the stability check, and nothing else is. Each blur is that of a plain loop with the
-  speed and gain that it's labeled with. That loop starts flat, has the stated delay, travel and dead
-  actuators, and gets each frame's own reading in turn. So a trial doesn't depend on what else is tried.
-- **The photons.** A speed that gives a fully lit lenslet fewer than `min_photons` is never tried or
-  recommended. Working out how many it detects in a second is only tested.
+- **The trials.** Each star is tried once at every stated speed that it has the photons for, with
+  every stated gain that passes the stability check, and nothing else is. Each blur is that of a plain
+  loop with the star, speed and gain that it's labeled with. That loop starts flat, has the stated
+  delay, travel and dead actuators, and gets each frame's own reading in turn. So a trial doesn't
+  depend on what else is tried.
+- **The stars.** A star's numbers don't depend on which other stars are listed, or on their order. A
+  star on the target has no offset in its blur, and gets the blurs of a `guide_star` of its magnitude.
+- **The photons.** A star is never tried or recommended at a speed that gives a fully lit lenslet
+  fewer than `min_photons`. Working out how many it detects in a second is only tested.
 - **Stability.** A recommended gain passes the check for the stated delay. A gain that passes is at
   most 80% of the textbook's runaway gain, give or take 1e-9, and one that's a thousandth or more
   below that always passes.
-- **The choice.** The recommended setting beats a flat mirror, no setting that was tried beats it,
-  and a tie goes to the lower speed and then the lower gain. There's a recommendation whenever a
-  setting that was tried beats a flat mirror.
-- **The blur's parts.** Lag, noise and detail add up to the loop's blur, and their percents add up
-  to 100. Noise is all that the loop leaves beyond a plain loop with the same setting and no noise.
+- **The choice.** The recommended star and setting beat a flat mirror, and nothing that was tried
+  beats them. A tie goes to the star listed first, then the lower speed and then the lower gain.
+  There's a recommendation whenever something that was tried beats a flat mirror.
+- **The blur's parts.** Lag, noise, offset and detail add up to the loop's blur, and their percents
+  add up to 100. Noise is all that the loop leaves beyond a plain loop with the same star and setting
+  and no noise. The offset is all that remains beyond that noiseless loop guided on the target.
 - **The report.** It's the one for the night that was read, with the stated options, and nothing else
   goes to standard output but the help. Its first line is the instruction for the recommended setting,
   or says that there's none, and the exit code agrees. Once the options are accepted, a run ends without
@@ -160,15 +164,16 @@ Checked on every run, which stops with a panic if one fails:
 Only tested, since this is where the proofs stop:
 - That the real loop settles below the textbook's runaway gain and runs away above it, at every
   allowed delay.
-- What the sensor reads from the air, and the blur that a mirror's shape leaves. The plain loop in
-  [src/plain_trial.stet](src/plain_trial.stet) shares that code with the simulation. It's tested
-  against a separate model and a classic integrator.
+- Where a star's light crosses each layer, what the sensor reads from the air, and the blur that a
+  mirror's shape leaves. The plain loop in [src/plain_trial.stet](src/plain_trial.stet) shares that
+  code with the simulation. It's tested against a separate model and a classic integrator.
 - The snapshots' times, and the blurs of the flat and the instant mirror, which the choice and the
   split between lag and detail rest on.
 - The physics, against the laws of Kolmogorov and von Kármán and the textbook's fitting error and
   noise formulas. It hasn't been compared with a real telescope.
-- Reading the file and the options, the report's wording, numbers and cautions, and that a seed
-  repeats. Scripts check the example above, and variations of it.
+- Reading the file and the options, the report's wording, numbers, order and cautions, and that a
+  seed repeats. Scripts check the examples above, and variations of them.
+- That the layers' heights have no effect with `guide_star`.
 - That a run finishes without a panic, on nights at the ends of the ranges and at the largest size.
 
 The proofs take the standard library's claims as given, and that work on several cores has a plain

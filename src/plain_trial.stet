@@ -116,3 +116,38 @@ proof fn same_without_noise(rig: Rig, star: Star, speed: Speed, gain: Gain) {
     }
   }
 }
+
+// The rig is all that the stars share, and it doesn't depend on which of them are listed.
+pub proof fn the_rig_ignores_the_stars(a: Night, b: Night, run: Run) {
+  require identical(a.telescope, b.telescope) and identical(a.atmosphere, b.atmosphere)
+  require identical(a.sensor, b.sensor) and identical(a.mirror, b.mirror)
+  require a.control.delay_frames == b.control.delay_frames
+
+  claim if Rig.new(a, run) returns first {
+    if Rig.new(b, run) returns second { identical(first, second) }
+  }
+}
+
+// A star on the target has no offset in its blur, and only its magnitude matters.
+pub proof fn on_target_only_magnitude_matters(
+  rig: Rig,
+  a: Star,
+  b: Star,
+  speed: Speed,
+  gain: Gain,
+  baselines: Baselines,
+) {
+  require a.offset_arcsec == 0.0 and b.offset_arcsec == 0.0 and identical(a.magnitude, b.magnitude)
+
+  claim rig.plain_blur(a, speed, gain, baselines).offset == 0
+  claim rig.plain_blur(a, speed, gain, baselines) == rig.plain_blur(b, speed, gain, baselines)
+
+  same_without_noise(rig, a, speed, gain)
+  same_without_noise(rig, b, speed, gain)
+  prove every frame: Int {
+    identical(rig.noise(a, speed, frame), rig.noise(b, speed, frame))
+  }
+
+  prove identical(rig.plain_loop(a, speed, gain, :plus), rig.plain_loop(b, speed, gain, :plus))
+  prove identical(rig.plain_loop(a, speed, gain, :minus), rig.plain_loop(b, speed, gain, :minus))
+}
