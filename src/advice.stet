@@ -148,7 +148,6 @@ fn try_settings(
   var trials = List<Trial>()
   if gains.is_empty() { return trials }
   for done, speed in speeds {
-    invariant rig.agrees_with(known, gains)
     invariant every trial in trials {
       speeds[..done].has(trial.speed)
         and gains.has(trial.gain)

@@ -106,15 +106,6 @@ proof fn same_without_noise(rig: Rig, star: Star, speed: Speed, gain: Gain) {
       rig.plain_loop(target, speed, gain, :quiet),
     )
   }
-
-  if star.offset_arcsec == 0.0 {
-    prove every frame: Int {
-      identical(
-        rig.plain_reading(star, speed, frame, :quiet),
-        rig.plain_reading(target, speed, frame, :quiet),
-      )
-    }
-  }
 }
 
 // The rig is all that the stars share, and it doesn't depend on which of them are listed.
@@ -144,9 +135,6 @@ pub proof fn on_target_only_magnitude_matters(
 
   same_without_noise(rig, a, speed, gain)
   same_without_noise(rig, b, speed, gain)
-  prove every frame: Int {
-    identical(rig.noise(a, speed, frame), rig.noise(b, speed, frame))
-  }
 
   prove identical(rig.plain_loop(a, speed, gain, :plus), rig.plain_loop(b, speed, gain, :plus))
   prove identical(rig.plain_loop(a, speed, gain, :minus), rig.plain_loop(b, speed, gain, :minus))

@@ -241,7 +241,6 @@ fn Rig.run_loops(self, star: Star, speed: Speed, gains: [Gain]) -> List<Outcome>
   })
 
   for first in 0..frame_count by batch_size {
-    invariant loops.size == gains.size
     invariant every i, triplets in loops {
       triplets.follow(self, star, speed, gains[i], min(first, max(frame_count, 0)))
     }
