@@ -175,6 +175,7 @@ Only tested, since this is where the proofs stop:
   seed repeats. Scripts check the examples above, and variations of them.
 - That the layers' heights have no effect with `guide_star`.
 - That a run finishes without a panic, on nights at the ends of the ranges and at the largest size.
+  The largest with 20 stars is [slow/most_stars.sh](slow/most_stars.sh), which is run by hand.
 
 The proofs take the standard library's claims as given, and that work on several cores has a plain
 loop's result. `stet prove --list-claims` lists the claims.
