@@ -1,22 +1,34 @@
 # Notes
 
 ## Open questions about the spec
-None.
+- **Should a current setting be kept if it's sharp enough, but breaks rule 4, 5 or 6?** The 5% rule
+  alone would keep a gain that fails the stability check, a speed with too few photons, or a setting
+  that's no better than a flat mirror. For now those rules win. The advice is the same as without
+  `current`, and one more line says why the setting can't be kept.
+- **Should the report give the blur of a current setting that fails the stability check or has too
+  few photons?** A listed one isn't simulated, so it has no numbers to match. For now the current one
+  is simulated and its blur is given, though the simulation flatters a loop that has lost its spots.
 
 ## Rules that must always hold
 1. A correction uses only measurements that are at least the stated number of frames old.
 2. A dead actuator never moves.
 3. No actuator goes beyond its travel.
-4. A gain that fails the delay stability check is never recommended.
+4. A gain that fails the delay stability check is never recommended or kept.
 5. A speed at which a star gives a lenslet fewer photons than the sensor's least is never recommended
-   with that star.
+   or kept with that star.
 6. Each star is tried at every listed speed that it has the photons for, with every listed gain that
-   passes. The recommendation is the sharpest of all those, and is better than leaving the mirror flat.
+   passes. The recommendation is the sharpest of all those, unless the current setting is kept. Either
+   way, the advice is better than leaving the mirror flat.
 7. Lag, noise, offset and detail add up to the blur that's left, and none is negative.
 8. The same file and seed give the same answer.
 9. A star's numbers don't depend on which other stars are listed, or on their order.
 10. A star on the target gets exactly the numbers of a `guide_star` of its magnitude. The report on a
     `guide_star` doesn't depend on the layers' heights, and has no star's name or offset in it.
+11. A current setting that rules 4 to 6 allow is kept just if its rms blur is at most 5% above that of
+    the best listed setting, or no listed setting beats a flat mirror.
+12. The current setting's numbers are exactly those that it would get if it were listed.
+13. The table and the lines about the listed settings don't depend on `current`, and the report on a
+    file without `current` says nothing of it.
 
 ## Other rules
 - A measurement's age is counted by frame number. With a delay of 2, what the sensor collects during
@@ -32,7 +44,11 @@ None.
   out of range is still refused.
 - Each star that loses a speed gets its own line about photons, in the file's order. One that loses
   them all has no row in the table. Stars that tie in the table are in the file's order.
-- A gain that fails the stability check isn't simulated.
+- A listed gain that fails the stability check isn't simulated.
+- The 5% is judged exactly, on the mean squares in whole nm² that every blur is kept in.
+- The line on why the current setting can't be kept comes just before the one with its blur, and only
+  if that blur alone would have kept it. It gives one reason: the gain, or else the photons, or else
+  the flat mirror.
 - The top speed is given as 0 Hz if even 1 Hz has too few photons.
 - If no gain passes and every star is too faint for every speed too, the first line blames the gains.
 - The mirror starts flat. Every setting is judged after the same first quarter of the run, settled or
@@ -42,10 +58,11 @@ None.
   says that a lower one may do better if the best is the lowest tried. It says that a higher one may if
   the best is the highest tried and is below its limit, which is the top speed or the highest gain that
   passes. So a lone survivor can get both. The speeds that were tried and the top speed are those of
-  the recommended star.
+  the best listed setting's star, even if the current setting is kept.
 - It also says if the best setting is too slow to settle in the run, which means that a thousandth of
-  the flat start's error is left at some time after the first quarter. With no recommendation, it
-  says that of any star's setting whose noise, offset and detail alone would beat a flat mirror.
+  the flat start's error is left at some time after the first quarter. If no listed setting beats a
+  flat mirror, it says that of any whose noise, offset and detail alone would. It never says that of
+  the current setting.
 - Dead actuators, running out of travel and what the sensor is too coarse to read all count as the
   mirror's detail. The remark on dead actuators and travel is about the target, whichever star is chosen.
 - A mirror that's far finer than its sensor is simulated, however long that takes.
