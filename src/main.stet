@@ -12,7 +12,7 @@ data Options {
   night: cli.FileOrDash,   // a JSON file that describes the night and the instrument
   seed: Int = 1,           // chooses the air and the noise
   seconds: Seconds = 2.0,  // how long to simulate each setting
-  all: Bool,               // list every setting, and not just the best at each speed
+  all: Bool,               // list every setting, and not just the best
 }
 
 Options is cli.Cli { night as "NIGHT" }

@@ -92,7 +92,7 @@ test "it prints its help and exits with 0" with scenarios {
       NIGHT        a JSON file that describes the night and the instrument
       --seed N     chooses the air and the noise (1 by default)
       --seconds N  how long to simulate each setting (0.1 to 3600.0) (2 by default)
-      --all        list every setting, and not just the best at each speed
+      --all        list every setting, and not just the best
       -h, --help
 
     """
