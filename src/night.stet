@@ -18,7 +18,18 @@ pub data Night {
   where (guide_star is none) != (guide_stars is none),
     "needs either guide_star or guide_stars, and not both",
     guide_stars is none or atmosphere.layers.all(layer => layer.height_m is not none),
-    "with guide_stars, each of atmosphere.layers needs a height_m"
+    "with guide_stars, each of atmosphere.layers needs a height_m",
+    guide_star is none or control.current?.star is none,
+    "with guide_star, loop.current can't have a star",
+    names_a_listed_star(control.current, guide_stars),
+    "with guide_stars, loop.current needs a star that's exactly the name of one of them"
+
+// Whether the current setting names one of the stars, if the file has both.
+fn names_a_listed_star(current: CurrentSetting?, stars: Stars?) -> Bool {
+  setting = current else return true
+  listed = stars else return true
+  listed.any(star => setting.star == star.name)
+}
 
 pub Night is Json {
   control as "loop"
@@ -37,6 +48,16 @@ pub fn Night.stars(self) -> List<Star> {
   if @guide_stars is some(listed) { return copy listed }
   lone = @guide_star else panic("a night has one or the other")
   [Star { name: "this star", magnitude: lone.magnitude, offset_arcsec: 0.0, toward_deg: 0.0 }]
+}
+
+// Returns the position among `stars()` of the one that the loop is guiding on now.
+pub fn Night.current_star(self) -> Size {
+  require @control.current is not none
+  claim result < @stars().size
+  claim if @guide_stars is some(listed) { @control.current?.star == listed[result].name }
+
+  listed = @guide_stars else return 0
+  listed.find_where(star => @control.current?.star == star.name) else panic("its star is listed")
 }
 
 pub data Telescope {
@@ -123,8 +144,20 @@ pub data Actuator { row: GridLine, column: GridLine }
 
 pub type GridLine = Int where 1 <= it <= 129
 
-// The loop's delay, and the settings to try.
-pub data Control { delay_frames: Delay, speeds_hz: Speeds, gains: Gains = usual_gains }
+// The loop's delay, the settings to try, and the one that's running now.
+pub data Control {
+  delay_frames: Delay,
+  speeds_hz: Speeds,
+  gains: Gains = usual_gains,
+  current: CurrentSetting? = none,
+}
+
+pub Control is Json { null_is_none = false }
+
+// Its speed and gain needn't be among those to try.
+pub data CurrentSetting { star: Name? = none, speed_hz: Speed, gain: Gain }
+
+pub CurrentSetting is Json { null_is_none = false }
 
 pub const max_speed = 100_000
 

@@ -1,4 +1,4 @@
-import ./samples { small_json, small_night, with_stars_json }
+import ./samples { small_json, small_night, with_current_json, with_stars_json }
 
 const paranal: [u8] = embed "../examples/paranal.json"
 
@@ -119,4 +119,44 @@ test "a night has guide_star or guide_stars, and not both" {
   expect complaint(lone, "") == message
   expect complaint(`"sensor"`, lone + `"sensor"`, named(["A"])) == message
   expect complaint(lone, lone + `"guide_stars": null,`) == `"guide_stars": is null`
+}
+
+test "the current setting is optional, and its speed and gain needn't be listed" {
+  expect small_night().control.current is none
+  tonight = parse(with_current_json(`{ "speed_hz": 333, "gain": 100 }`))
+  expect tonight.control.current == CurrentSetting { speed_hz: 333, gain: 100.0 }
+  expect tonight.current_star() == 0
+}
+
+const running = `{ "speed_hz": 333, "gain": 0.25 }`
+
+test "a mistake in the current setting is refused, and names it" {
+  source = with_current_json(running)
+  expect complaint("333", each("0", "100001"), source)
+    == `"loop.current.speed_hz": must be 1 to 100000`
+  expect complaint("333", "333.5", source) == `"loop.current.speed_hz": must be a whole number`
+  expect complaint("0.25", each("0", "100.5"), source)
+    == `"loop.current.gain": must be 0.001 to 100.0`
+  expect complaint(`"speed_hz": 333,`, "", source) == `"loop.current.speed_hz": is needed`
+  expect complaint(`, "gain": 0.25`, "", source) == `"loop.current.gain": is needed`
+  expect complaint("0.25", `0.25, "stra": "A"`, source)
+    == `"loop.current": line 10: stra isn't allowed here. Did you mean star?`
+  expect complaint("0.25", `0.25, "star": null`, source) == `"loop.current.star": is null`
+  expect complaint(running, "null", source) == `"loop.current": is null`
+}
+
+test "with guide_star, the current setting has no star, not even by the report's name for it" {
+  expect complaint("0.25", `0.25, "star": "this star"`, with_current_json(running))
+    == "with guide_star, loop.current can't have a star"
+}
+
+test "with guide_stars, the current setting's star is exactly a listed name" {
+  names: List<Text> = ["a", "A ", "A", "B"]
+  source = with_current_json(running, named(names))
+  for at, name in names {
+    expect parse(source.replace("0.25", "0.25, \"star\": \"{name}\"")).current_star() == at
+  }
+
+  expect complaint("0.25", "0.25" + each("", `, "star": "b"`, `, "star": "B "`), source)
+    == "with guide_stars, loop.current needs a star that's exactly the name of one of them"
 }

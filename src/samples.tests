@@ -28,6 +28,11 @@ pub fn with_stars_json(stars: Str) -> Text {
     .replace(`"guide_star": { "magnitude": 11 }`, "\"guide_stars\": {stars}")
 }
 
+// Returns a night's text with this as its loop's current setting.
+pub fn with_current_json(current: Str, source: Str = small_json) -> Text {
+  source.replace(`"delay_frames"`, "\"current\": {current}, \"delay_frames\"")
+}
+
 pub fn with_stars(take stars: List<Star>) -> Night {
   var tonight = small_night()
   tonight.atmosphere.layers[0].height_m = 10_000.0
