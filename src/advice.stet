@@ -6,7 +6,8 @@ import ./simulation { Baselines, Rig, Run, TargetBlurs, Trial }
 import ./stability { Delay, Gain, is_stable, textbook_limit }
 
 pub data Advice {
-  recommended: Choice?,
+  recommended: Choice?,  // the best of the listed settings
+  current: Choice?,
   candidates: List<Candidate>,  // in the file's order
   unstable_gains: List<Gain>,
   baselines: Baselines,
@@ -218,6 +219,19 @@ fn try_star(
   }
 }
 
+// Tries the setting that's running now, if the night gives one. The operator is told its blur, so
+// it's simulated even if it wouldn't be as a listed setting.
+fn try_current(night: Night, rig: Rig, baselines: Baselines) -> Choice? {
+  setting = try night.control.current
+  star = night.current_star()
+
+  // What's known from the listed settings is for other gains.
+  var known: TargetBlurs = Map()
+  trials =
+    rig.try_speed(night.stars()[star], setting.speed_hz, [setting.gain], baselines, edit known)
+  Choice { star, trial: trials[0] }
+}
+
 pub fn advise(night: Night, run: Run) -> Advice {
   spec stated_delay = night.control.delay_frames
   spec control = night.control
@@ -372,6 +386,7 @@ pub fn advise(night: Night, run: Run) -> Advice {
 
   Advice {
     recommended: choose(candidates, delay, baselines.flat),
+    current: try_current(night, rig, baselines),
     candidates,
     unstable_gains: gains.filter(gain => not is_stable(gain, delay)),
     baselines,

@@ -1,5 +1,7 @@
 import ./blur { Blur }
-import ./night { Atmosphere, Control, GuideStar, Layer, MirrorLayout, SensorLayout, Telescope }
+import ./night {
+  Atmosphere, Control, CurrentSetting, GuideStar, Layer, MirrorLayout, SensorLayout, Telescope,
+}
 import ./samples { small_json, small_night, with_stars }
 
 const short_run = Run { seed: 1, seconds: 0.5, snapshot_count: 32 }
@@ -127,6 +129,34 @@ test "a star on the target, or under air at no height, gets the numbers of a gui
     == Candidate { ..advise(lone, brief_run).candidates[0], star }
 }
 
+test "the current setting gets the numbers that it would if it were listed, and changes no others" (
+  drawn: [Drawn; 2],
+  is_second: Bool,
+  speed: Sixth,
+  gain: Sixth,
+) {
+  // Some of these speeds and gains are listed already.
+  stars: List<Star> = [drawn[0].star("A"), drawn[1].star("B")]
+  star = if is_second { 1 } else { 0 }
+  setting = CurrentSetting {
+    star: stars[star].name,
+    speed_hz: 100 * (1 + speed),
+    gain: F64(1 + gain) / 10.0,
+  }
+
+  var running = with_stars(stars), listing = with_stars(stars)
+  running.control.current = setting
+  advice = advise(running, brief_run)
+  expect Advice { ..advice, current: none } == advise(with_stars(stars), brief_run)
+
+  listing.control.speeds_hz.push(setting.speed_hz)
+  listing.control.gains.push(setting.gain)
+  listing.sensor.min_photons = 0.0
+  listed = advise(listing, brief_run).candidates[star].trials
+    .filter(each => each.speed == setting.speed_hz and each.gain == setting.gain)
+  expect advice.current?.star == star and advice.current?.trial == listed[0]
+}
+
 test "a near star beats a brighter one that's far off, and each has its own speeds" {
   advice = advise(
     with_stars([
@@ -198,6 +228,9 @@ test "any mix of extremes gives advice that's safe, or none" (
   if advice.recommended is some(best) {
     expect best.trial.speed == 1200 and best.trial.gain < stability.runaway_gain(delay_frames)
   }
+
+  // The current setting is simulated however unstable it is.
+  tonight.control.current = CurrentSetting { star: "A", speed_hz: 1200, gain: 100.0 }
 
   // A least photon count takes trials away, and changes none of the rest.
   tonight.sensor.min_photons = ends[9].of(5e-324, 1000.0)

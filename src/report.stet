@@ -26,7 +26,7 @@ pub fn text(night: Night, run: Run, advice: Advice, lists_all: Bool) -> Text {
   }
 
   if has_trials(advice) { sections.push(trial_table(night, advice, lists_all)) }
-  lines = remarks(night, advice) + cautions(night, run, advice)
+  lines = on_current(advice) + remarks(night, advice) + cautions(night, run, advice)
   sections.push(lines.map(line => "{line}\n").join(""))
   sections.push(conditions(night, run, advice))
   sections.join("\n")
@@ -156,6 +156,11 @@ fn trial_table(night: Night, advice: Advice, lists_all: Bool) -> Text {
 
   "{title} (photons for each lenslet and frame, blur in nm rms):\n"
     + unicode.format_table(rows, columns.map(column => column.align))
+}
+
+fn on_current(advice: Advice) -> List<Text> {
+  current = advice.current else return []
+  ["The current setting leaves {rms(current.trial.blur.total())} nm rms."]
 }
 
 fn remarks(night: Night, advice: Advice) -> List<Text> {

@@ -43,6 +43,7 @@ fn sample_advice() -> Advice {
 
   Advice {
     recommended: first_star(best),
+    current: none,
     candidates: [candidate],
     unstable_gains: [0.9, 1.0],
     baselines: Baselines { flat: 640_000, instant: 14_400, unlimited: 10_000 },
@@ -440,4 +441,18 @@ test "the stars are blamed if none has a speed left, unless no gain passes eithe
   tonight.mirror.travel_um = 0.0
   report = brief_report(tonight, Control { delay_frames: 2, speeds_hz: [500], gains: [gain] })
   expect report.starts_with("No recommendation: {reason}")
+}
+
+// Returns a setting that isn't among the sample's trials, and leaves this much lag.
+fn unlisted(lag: blur.Variance) -> Trial {
+  Trial { speed: 400, gain: 0.35, blur: Blur { lag, noise: 2500, offset: 0, detail: 14_400 } }
+}
+
+test "the current setting's blur comes just before the line about the delay" {
+  before = Advice { ..sample_advice(), recommended: each(sample_advice().recommended, none) }
+  after = Advice { ..before, current: first_star(unlisted(793_100)) }
+  lists_all = each(false, true)
+  expect text(small_night(), run, after, lists_all)
+    == text(small_night(), run, before, lists_all)
+      .replace("With a delay", "The current setting leaves 900 nm rms.\nWith a delay")
 }
