@@ -7,7 +7,7 @@ import ./stability { Delay, Gain, is_stable, textbook_limit }
 
 pub data Advice {
   recommended: Choice?,  // the best of the listed settings
-  current: Choice?,
+  current: Current?,
   candidates: List<Candidate>,  // in the file's order
   unstable_gains: List<Gain>,
   baselines: Baselines,
@@ -24,6 +24,19 @@ pub data Candidate {
 
 // A trial, with its star's position among the candidates.
 pub data Choice { star: Size, trial: Trial }
+
+// The setting that's running now, and whether it can stay.
+pub data Current { choice: Choice, verdict: Verdict }
+
+// The last three are for a setting whose blur alone would have kept it.
+pub type Verdict = kept | too_blurry | unstable | starved | no_better_than_flat
+
+pub fn Advice.keeps_current(self) -> Bool { @current is some(now) and now.verdict is :kept }
+
+// Returns the setting that the operator is told to run.
+pub fn Advice.advised(self) -> Choice? {
+  if @keeps_current() { @current?.choice } else { @recommended }
+}
 
 // Whether a trial is safe to use, and is better than leaving the mirror flat.
 fn is_useful(trial: Trial, delay: Delay, flat: Variance) -> Bool {
@@ -219,17 +232,41 @@ fn try_star(
   }
 }
 
+// Whether a trial's rms blur is at most 5% above the best's, or beats a flat mirror if there's no
+// best.
+fn is_sharp_enough(trial: Trial, best: Choice?, flat: Variance) -> Bool {
+  rival = best else return trial.blur.total() < flat
+
+  // The blurs are mean squares, and 1.05² is 441 / 400.
+  400 * trial.blur.total() <= 441 * rival.trial.blur.total()
+}
+
+fn judge(trial: Trial, best: Choice?, delay: Delay, has_photons: Bool, flat: Variance) -> Verdict {
+  if not is_sharp_enough(trial, best, flat) { return :too_blurry }
+
+  // Keeping a setting is advice to run it, so it's held to the rules for any recommendation.
+  if not is_stable(trial.gain, delay) { return :unstable }
+  if not has_photons { return :starved }
+  if trial.blur.total() >= flat { return :no_better_than_flat }
+  :kept
+}
+
 // Tries the setting that's running now, if the night gives one. The operator is told its blur, so
 // it's simulated even if it wouldn't be as a listed setting.
-fn try_current(night: Night, rig: Rig, baselines: Baselines) -> Choice? {
+fn try_current(night: Night, rig: Rig, baselines: Baselines, best: Choice?) -> Current? {
   setting = try night.control.current
-  star = night.current_star()
+  at = night.current_star()
+  star = night.stars()[at]
 
   // What's known from the listed settings is for other gains.
   var known: TargetBlurs = Map()
-  trials =
-    rig.try_speed(night.stars()[star], setting.speed_hz, [setting.gain], baselines, edit known)
-  Choice { star, trial: trials[0] }
+  trial = rig.try_speed(star, setting.speed_hz, [setting.gain], baselines, edit known)[0]
+  photon_rate = rig.sensor.photons(star.magnitude, 1.0)
+  has_photons = has_enough_photons(photon_rate, trial.speed, night.sensor.min_photons)
+  Current {
+    choice: Choice { star: at, trial },
+    verdict: judge(trial, best, night.control.delay_frames, has_photons, baselines.flat),
+  }
 }
 
 pub fn advise(night: Night, run: Run) -> Advice {
@@ -384,9 +421,10 @@ pub fn advise(night: Night, run: Run) -> Advice {
     candidates.push(try_star(rig, star, speeds, stable_gains, least, baselines, edit known))
   }
 
+  recommended = choose(candidates, delay, baselines.flat)
   Advice {
-    recommended: choose(candidates, delay, baselines.flat),
-    current: try_current(night, rig, baselines),
+    recommended,
+    current: try_current(night, rig, baselines, recommended),
     candidates,
     unstable_gains: gains.filter(gain => not is_stable(gain, delay)),
     baselines,

@@ -48,6 +48,25 @@ test "the sharpest star is chosen, and a tie goes to the first even at a higher 
   expect choose(candidates, 2, 50) is none
 }
 
+test "the current setting is kept up to exactly 5% above the best's rms blur" {
+  // These are 200 and 210 nm rms.
+  best = Choice { star: 0, trial: trial(1000, 0.2, 40_000) }
+  expect judge(trial(500, 0.3, each(0, 40_000, 44_100)), best, 2, true, 90_000) is :kept
+  expect judge(trial(500, 0.3, 44_101), best, 2, true, 90_000) is :too_blurry
+}
+
+test "with no recommendation, the current setting is kept just if it beats a flat mirror" {
+  expect judge(trial(500, 0.3, 99), none, 2, true, 100) is :kept
+  expect judge(trial(500, 0.3, 100), none, 2, true, 100) is :too_blurry
+}
+
+test "a setting that couldn't be recommended isn't kept, however sharp it seems" {
+  best = Choice { star: 0, trial: trial(1000, 0.2, 99) }
+  expect judge(trial(500, 0.801, 1), each(best, none), 2, each(true, false), 100) is :unstable
+  expect judge(trial(500, 0.8, 1), each(best, none), 2, false, 100) is :starved
+  expect judge(trial(500, 0.8, 100), best, 2, true, 100) is :no_better_than_flat
+}
+
 test "each stable setting is tried once, in order" {
   control = Control {
     delay_frames: 3,
@@ -154,7 +173,20 @@ test "the current setting gets the numbers that it would if it were listed, and 
   listing.sensor.min_photons = 0.0
   listed = advise(listing, brief_run).candidates[star].trials
     .filter(each => each.speed == setting.speed_hz and each.gain == setting.gain)
-  expect advice.current?.star == star and advice.current?.trial == listed[0]
+  expect advice.current?.choice == Choice { star, trial: listed[0] }
+}
+
+test "the current speed needs the photons of its own star" {
+  // The faint star has the photons for 298 Hz, and the other is far off.
+  var tonight = with_stars([
+    Star { name: "far", magnitude: 5.0, offset_arcsec: 600.0, toward_deg: 0.0 },
+    Star { name: "faint", magnitude: 16.0, offset_arcsec: 0.0, toward_deg: 0.0 },
+  ])
+  tonight.sensor.read_noise_e = 0.0
+  speed_hz = each(298, 299)
+  tonight.control.current = CurrentSetting { star: "faint", speed_hz, gain: 0.2 }
+  expect advise(tonight, short_run).current?.verdict
+    == if speed_hz == 298 { Verdict.kept } else { Verdict.starved }
 }
 
 test "a near star beats a brighter one that's far off, and each has its own speeds" {

@@ -52,11 +52,11 @@ fn main() -> u8 {
       }
   }
 
-  // Once there's advice, the exit code says whether it recommends anything, or that output was
-  // lost.
+  // Once there's advice, the exit code says whether it recommends or keeps anything, or that
+  // output was lost.
   claim every advice.advise(_, _) returned tuned {
     if io.write_stdout returned _ {
-      result == if tuned.recommended is none { 1 } else { 0 }
+      result == if tuned.recommended is none and not tuned.keeps_current() { 1 } else { 0 }
     } else {
       result == 3
     }
@@ -89,6 +89,6 @@ fn main() -> u8 {
     return complain(2, "no lenslet is half lit: use more lenslets, or a smaller obstruction")
   }
 
-  exit_code: u8 = if tuned.recommended is none { 1 } else { 0 }
+  exit_code: u8 = if tuned.advised() is none { 1 } else { 0 }
   print(report.text(tonight, run, tuned, options.all), exit_code)
 }

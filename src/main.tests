@@ -1,6 +1,6 @@
 // These tests run the real main on a simulated machine.
 import server/scenarios { CommandResult, run_command, start_command }
-import ./samples { small_json }
+import ./samples { small_json, with_current_json }
 
 fn with_tool(scene: fn()) {
   scenarios.run(main, autostart: false, files: [("night.json", small_json)], scene)
@@ -35,6 +35,20 @@ test "it exits with 1 if it has nothing to recommend" with scenarios {
     result = run_changed("[0.2, 0.5]", "[0.81, 1]")
     expect result.exit_code == 1
     expect result.stdout.starts_with("No recommendation: no gain passes the delay stability check.")
+  })
+}
+
+test "it exits with 0 if it keeps a setting, and never keeps an unstable gain" with scenarios {
+  // No listed gain passes, and the loop is sharp with either of these current gains.
+  (gain, exit_code, first_line) = each(
+    (0.8, 0, "Keep the loop at 500 Hz with a gain of 0.8."),
+    (0.81, 1, "No recommendation: no gain passes the delay stability check."),
+  )
+  source = with_current_json("\{ \"speed_hz\": 500, \"gain\": {gain} }")
+  with_tool(() => {
+    result = run_command("- --seconds 0.2", input: source.replace("[0.2, 0.5]", "[1]"))
+    expect result.exit_code == exit_code and result.stdout.lines()[0] == first_line
+    expect result.stdout.contains("The loop can't stay as it is") == (exit_code == 1)
   })
 }
 

@@ -10,15 +10,20 @@ import ./stability { highest_gain, is_stable, runaway_gain }
 
 // With `lists_all`, the table has every trial, and not just the best for each star or speed.
 pub fn text(night: Night, run: Run, advice: Advice, lists_all: Bool) -> Text {
-  // The first line gives the recommended star and setting, or says that there's none.
-  claim if advice.recommended is some(best) {
+  // The first line gives the star and setting to keep or to change to, or says that there's none.
+  claim if advice.current is some(now) and now.verdict is :kept {
+    result.starts_with(instruction_to_keep(night, advice, now.choice))
+  } else if advice.recommended is some(best) {
     result.starts_with(instruction(night, advice, best))
   } else {
     result.starts_with("No recommendation: ")
   }
 
   var sections = List<Text>()
-  if advice.recommended is some(best) {
+  if advice.current is some(now) and now.verdict is :kept {
+    sections.push(instruction_to_keep(night, advice, now.choice))
+    sections.push(budget(night, advice, now.choice.trial))
+  } else if advice.recommended is some(best) {
     sections.push(instruction(night, advice, best))
     sections.push(budget(night, advice, best.trial))
   } else {
@@ -40,6 +45,16 @@ fn instruction(night: Night, advice: Advice, best: Choice) -> Text {
   setting = "the loop at {best.trial.speed} Hz with a gain of {best.trial.gain}"
   if not night.has_star_list() { return "Run {setting}.\n" }
   "Guide on {advice.candidates[best.star].star.name}, and run {setting}.\n"
+}
+
+fn instruction_to_keep(night: Night, advice: Advice, current: Choice) -> Text {
+  (speed, gain) = (current.trial.speed, current.trial.gain)
+  if not night.has_star_list() {
+    return "Keep the loop at {speed} Hz with a gain of {gain}.\n"
+  }
+
+  name = advice.candidates[current.star].star.name
+  "Keep guiding on {name}, with the loop at {speed} Hz and a gain of {gain}.\n"
 }
 
 fn refusal(night: Night, advice: Advice) -> Text {
@@ -158,9 +173,19 @@ fn trial_table(night: Night, advice: Advice, lists_all: Bool) -> Text {
     + unicode.format_table(rows, columns.map(column => column.align))
 }
 
+// Gives the blur of a current setting that isn't kept, and the reason if that blur isn't it.
 fn on_current(advice: Advice) -> List<Text> {
   current = advice.current else return []
-  ["The current setting leaves {rms(current.trial.blur.total())} nm rms."]
+  leaves = "The current setting leaves {rms(current.choice.trial.blur.total())} nm rms."
+  reason = match current.verdict {
+    :kept => return []
+    :too_blurry => return [leaves]
+    :unstable => "its gain fails the delay stability check"
+    :starved => "its star is too faint for its speed"
+    :no_better_than_flat => "it does no better than a flat mirror"
+  }
+
+  ["The loop can't stay as it is, since {reason}.", leaves]
 }
 
 fn remarks(night: Night, advice: Advice) -> List<Text> {

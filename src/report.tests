@@ -1,3 +1,4 @@
+import ./advice { Current, Verdict }
 import ./blur { Blur }
 import ./mirror { Mirror }
 import ./night { Control, GuideStar, Star, Telescope }
@@ -448,11 +449,41 @@ fn unlisted(lag: blur.Variance) -> Trial {
   Trial { speed: 400, gain: 0.35, blur: Blur { lag, noise: 2500, offset: 0, detail: 14_400 } }
 }
 
-test "the current setting's blur comes just before the line about the delay" {
+test "the blur of a setting that isn't kept comes just before the delay, after any other reason" {
+  (verdict, reason) = each(
+    (Verdict.too_blurry, ""),
+    (Verdict.unstable, "its gain fails the delay stability check"),
+    (Verdict.starved, "its star is too faint for its speed"),
+    (Verdict.no_better_than_flat, "it does no better than a flat mirror"),
+  )
   before = Advice { ..sample_advice(), recommended: each(sample_advice().recommended, none) }
-  after = Advice { ..before, current: first_star(unlisted(793_100)) }
+  after = Advice { ..before, current: Current { choice: first_star(unlisted(793_100)), verdict } }
+  why = if reason.is_empty() { "" } else { "The loop can't stay as it is, since {reason}.\n" }
   lists_all = each(false, true)
   expect text(small_night(), run, after, lists_all)
     == text(small_night(), run, before, lists_all)
-      .replace("With a delay", "The current setting leaves 900 nm rms.\nWith a delay")
+      .replace("With a delay", "{why}The current setting leaves 900 nm rms.\nWith a delay")
+}
+
+test "a setting that's kept gets the first line and the budget, and the rest is unchanged" {
+  before = Advice { ..sample_advice(), recommended: each(sample_advice().recommended, none) }
+  current = Current { choice: first_star(unlisted(1600)), verdict: :kept }
+  (_, rest) = text(small_night(), run, before, lists_all: false).cut_text("The best gain at")
+  expect text(small_night(), run, Advice { ..before, current }, lists_all: false) == """
+    Keep the loop at 400 Hz with a gain of 0.35.
+
+    That leaves 136 nm rms of the air's 800 nm, for a Strehl ratio of 0.86 at 2200 nm.
+      lag             40 nm   9%  #####
+      noise           50 nm  13%  #######
+      mirror detail  120 nm  78%  #######################################
+
+    The best gain at{rest else panic("there's a table")}
+    """
+}
+
+test "with guide_stars, a setting that's kept is named with its own star" {
+  (tonight, advice) = several_stars()
+  current = Current { choice: Choice { star: 3, trial: unlisted(1600) }, verdict: :kept }
+  expect text(tonight, run, Advice { ..advice, current }, lists_all: false).lines()[0]
+    == "Keep guiding on dim, with the loop at 400 Hz and a gain of 0.35."
 }
