@@ -4,7 +4,8 @@ Recommends a loop speed and gain for a telescope's adaptive optics, for tonight'
 star. It blows seeded layers of turbulence past the telescope, measures their slopes with photon
 noise, and bends the mirror in a delayed feedback loop, once for each setting. Then it divides the
 blur that's left among lag, noise and the mirror's limited detail. Given several stars near the
-target, it [chooses the star too](#choosing-a-guide-star).
+target, it [chooses the star too](#choosing-a-guide-star). Given the setting that's running
+now, it [says when that can stay](#keeping-the-current-setting).
 
     stet build -o tmp/mirrortune
     tmp/mirrortune examples/paranal.json
@@ -33,9 +34,9 @@ That prints:
     Simulated 2 s with seed 1: r0 is 12.6 cm, and the sensor has 204 lit lenslets.
 
 `--seed N` chooses other air and noise, `--seconds N` simulates for longer than 2 s, and `--all`
-lists every setting tried. The file `-` is standard input. It exits with 0 if it recommends a setting, 1
-if none is stable, has enough photons and beats a flat mirror, 2 for a mistake in the input, and 3 if
-it couldn't write its output.
+lists every setting tried. The file `-` is standard input. It exits with 0 if it recommends or keeps a
+setting, 1 if none is stable, has enough photons and beats a flat mirror, 2 for a mistake in the input,
+and 3 if it couldn't write its output.
 
 On four cores, the example takes about a second. With 40 lenslets across and a mirror to match it
 takes 7 s, and with 128, the most allowed, two minutes and 700 MB. A mirror that's far finer than its
@@ -79,6 +80,34 @@ long as a run with `guide_star`, and measuring their offsets takes as long as on
 A star that's upwind sees the air before the target does, so it may lower the lag and even beat a star
 on the target. That advantage rests on the stated winds being right.
 
+## Keeping the current setting
+Changing the star, speed or gain means opening the loop, which spoils the exposure. So say what's
+running now, in the file's `loop`:
+
+    "current": { "speed_hz": 500, "gain": 0.35 }
+
+That setting needn't be listed, and is simulated through the same air as the others. It's kept if its
+rms blur, before rounding, is at most 5% above that of the best listed setting. So the advice isn't
+always the sharpest setting. If no listed setting can be recommended, it's kept if it beats a flat
+mirror. With the line above, the first example begins:
+
+    Keep the loop at 500 Hz with a gain of 0.35.
+
+    That leaves 186 nm rms of the air's 925 nm, for a Strehl ratio of 0.75 at 2200 nm.
+
+The blur, the Strehl ratio and the parts are then the current setting's. With `guide_stars`, `current`
+also needs a `star`, and the first line is like `Keep guiding on B, with the loop at 500 Hz and a gain
+of 0.2.`
+
+If it isn't kept, the advice and the exit code are the same as without `current`, and a line such as
+`The current setting leaves 236 nm rms.` comes just before the one about the delay. Either way, the
+table, its `<- best` and the other lines below it are about the listed settings alone.
+
+A setting is never kept if its gain fails the stability check, its star is too faint for its speed, or
+it does no better than a flat mirror. If its blur alone would have kept it, the report says why it
+can't stay. Don't trust the blur of a setting with too few photons, since the simulated sensor never
+loses its spots.
+
 ## The night's file
 Copy [examples/paranal.json](examples/paranal.json) or [examples/neighbors.json](examples/neighbors.json).
 A field without a default is required, and a file has either `guide_star` or `guide_stars`.
@@ -106,10 +135,11 @@ A field without a default is required, and a file has either `guide_star` or `gu
 | `loop` | `delay_frames` | | From the frame that's measured to the first that it corrects, so at least 1 |
 | | `speeds_hz` | | The frame rates to try |
 | | `gains` | 0.01 to 1.6 | The gains to try |
+| | `current` | none | The `speed_hz` and `gain` that are running now. With `guide_stars` it also needs `star`, which is exactly a listed star's name. With `guide_star` it can't have one |
 
 A star's top speed is the highest whole number of Hz at which the table's photon count, before
-rounding, is at least `min_photons`. Faster speeds aren't tried, and the report names them and the top
-speed. With a `min_photons` of 0 there's no top speed.
+rounding, is at least `min_photons`. Faster listed speeds aren't tried, and the report names them and
+the top speed. With a `min_photons` of 0 there's no top speed.
 
 ## Reading the blur
 Blur is judged on the target. The parts add up as squares, and the percents are shares of that sum.
