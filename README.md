@@ -165,28 +165,34 @@ Proved, for every night that the file allows and every run that finishes:
   delay, and from then on corrects it by just the measurement of that age. Nothing that the sensor
   reads later has any effect on that frame.
 - **The trials.** Each star is tried once at every stated speed that it has the photons for, with
-  every stated gain that passes the stability check, and nothing else is. Each blur is that of a plain
-  loop with the star, speed and gain that it's labeled with. That loop starts flat, has the stated
-  delay, travel and dead actuators, and gets each frame's own reading in turn. So a trial doesn't
-  depend on what else is tried.
+  every stated gain that passes the stability check, and nothing else is but the current setting.
+  Each blur is that of a plain loop with the star, speed and gain that it's labeled with. That loop
+  starts flat, has the stated delay, travel and dead actuators, and gets each frame's own reading in
+  turn. So a trial doesn't depend on what else is tried.
 - **The stars.** A star's numbers don't depend on which other stars are listed, or on their order. A
   star on the target has no offset in its blur, and gets the blurs of a `guide_star` of its magnitude.
-- **The photons.** A star is never tried or recommended at a speed that gives a fully lit lenslet
-  fewer than `min_photons`. Working out how many it detects in a second is only tested.
-- **Stability.** A recommended gain passes the check for the stated delay. A gain that passes is at
-  most 80% of the textbook's runaway gain, give or take 1e-9, and one that's a thousandth or more
-  below that always passes.
-- **The choice.** The recommended star and setting beat a flat mirror, and nothing that was tried
-  beats them. A tie goes to the star listed first, then the lower speed and then the lower gain.
-  There's a recommendation whenever something that was tried beats a flat mirror.
+- **The photons.** A star is never recommended or kept at a speed that gives a fully lit lenslet
+  fewer than `min_photons`, and is only tried there as the current setting. Working out how many it
+  detects in a second is only tested.
+- **Stability.** A gain that's recommended or kept passes the check for the stated delay. A gain that
+  passes is at most 80% of the textbook's runaway gain, give or take 1e-9, and one that's a thousandth
+  or more below that always passes.
+- **The choice.** The best listed star and setting beat a flat mirror, and no listed setting that was
+  tried beats them. A tie goes to the star listed first, then the lower speed and then the lower gain.
+  There's a best whenever a listed setting that was tried beats a flat mirror.
+- **The current setting.** It's simulated with the stated star, speed and gain, and gets the blur and
+  parts that it would if it were listed. It's kept just if it passes the stability check, has the
+  photons, beats a flat mirror and is at most 5% blurrier than the best, if there is one. So it's
+  always kept if it is the best.
 - **The blur's parts.** Lag, noise, offset and detail add up to the loop's blur, and their percents
   add up to 100. Noise is all that the loop leaves beyond a plain loop with the same star and setting
   and no noise. The offset is all that remains beyond that noiseless loop guided on the target.
 - **The report.** It's the one for the night that was read, with the stated options, and nothing else
-  goes to standard output but the help. Its first line is the instruction for the recommended setting,
-  or says that there's none, and the exit code agrees. Once the options are accepted, a run ends without
-  advice only if its file can't be read, is refused or lights no lenslet, and then it exits with 2. It
-  exits with 3 if the report or the help couldn't be written, and not otherwise.
+  goes to standard output but the help. Its first line is the instruction for the current setting if
+  that's kept, or else for the best, or says that there's none, and the exit code agrees. Once the
+  options are accepted, a run ends without advice only if its file can't be read, is refused or lights
+  no lenslet, and then it exits with 2. It exits with 3 if the report or the help couldn't be written,
+  and not otherwise.
 
 Checked on every run, which stops with a panic if one fails:
 - No part of the blur is negative, every correction is a number, and no snapshot is left out.
@@ -204,6 +210,8 @@ Only tested, since this is where the proofs stop:
 - Reading the file and the options, the report's wording, numbers, order and cautions, and that a
   seed repeats. Scripts check the examples above, and variations of them.
 - That the layers' heights have no effect with `guide_star`.
+- That `current` leaves the table and the other lines below it alone, and which reason is given when
+  it can't stay.
 - That a run finishes without a panic, on nights at the ends of the ranges and at the largest size.
   The largest with 20 stars is [slow/most_stars.sh](slow/most_stars.sh), which is run by hand.
 

@@ -254,6 +254,24 @@ fn judge(trial: Trial, best: Choice?, delay: Delay, has_photons: Bool, flat: Var
 // Tries the setting that's running now, if the night gives one. The operator is told its blur, so
 // it's simulated even if it wouldn't be as a listed setting.
 fn try_current(night: Night, rig: Rig, baselines: Baselines, best: Choice?) -> Current? {
+  claim (result is none) == (night.control.current is none)
+  claim if result is some(now) {
+    (star, trial) = (night.stars()[now.choice.star], now.choice.trial)
+    now.choice.star == night.current_star()
+      and night.control.current is some(stated)
+      and trial.speed == stated.speed_hz
+      and identical(trial.gain, stated.gain)
+      and trial.blur == rig.plain_blur(star, trial.speed, trial.gain, baselines)
+  }
+
+  claim if result is some(now) {
+    (star, trial) = (night.stars()[now.choice.star], now.choice.trial)
+    (now.verdict is :kept)
+      == (is_useful(trial, night.control.delay_frames, baselines.flat)
+        and rig.sensor.photons(star.magnitude, 1.0) / F64(trial.speed) >= night.sensor.min_photons
+        and if best is some(rival) { is_within_5_percent(trial, rival.trial) })
+  }
+
   setting = try night.control.current
   at = night.current_star()
   star = night.stars()[at]
@@ -267,6 +285,11 @@ fn try_current(night: Night, rig: Rig, baselines: Baselines, best: Choice?) -> C
     choice: Choice { star: at, trial },
     verdict: judge(trial, best, night.control.delay_frames, has_photons, baselines.flat),
   }
+}
+
+// Whether a trial's rms blur is at most 105% of another's. Both sides are squared.
+spec fn is_within_5_percent(trial: Trial, other: Trial) -> Bool {
+  100 * 100 * trial.blur.total() <= 105 * 105 * other.blur.total()
 }
 
 pub fn advise(night: Night, run: Run) -> Advice {
@@ -395,6 +418,60 @@ pub fn advise(night: Night, run: Run) -> Advice {
   claim if succeeds and result.recommended is none {
     every candidate in result.candidates {
       every trial in candidate.trials { trial.blur.total() >= result.baselines.flat }
+    }
+  }
+
+  // The current setting is tried just if there is one, with its stated star, speed and gain.
+  claim if succeeds { (result.current is none) == (control.current is none) }
+  claim if succeeds and result.current is some(now) {
+    now.choice.star < result.candidates.size
+      and control.current is some(stated)
+      and now.choice.trial.speed == stated.speed_hz
+      and now.choice.trial.gain == stated.gain
+      and if night.has_star_list() { stated.star == result.candidates[now.choice.star].star.name }
+  }
+
+  // Its blur is that of the same plain loop as a listed setting's.
+  claim if Rig.new(night, run) returns stated_rig {
+    if succeeds and result.current is some(now) {
+      (star, trial) = (night.stars()[now.choice.star], now.choice.trial)
+      trial.blur == stated_rig.plain_blur(star, trial.speed, trial.gain, result.baselines)
+    }
+  }
+
+  // It's kept just if it could be recommended, and its rms blur is at most 5% above any best's.
+  claim if Rig.new(night, run) returns stated_rig {
+    if succeeds and result.current is some(now) {
+      (star, trial) = (night.stars()[now.choice.star], now.choice.trial)
+      is_usable = is_stable(trial.gain, stated_delay)
+        and stated_rig.sensor.photons(star.magnitude, 1.0) / F64(trial.speed) >= stated_least
+        and trial.blur.total() < result.baselines.flat
+      (now.verdict is :kept)
+        == (is_usable
+          and if result.recommended is some(best) { is_within_5_percent(trial, best.trial) })
+    }
+  }
+
+  // Whether it's kept or new, what the operator is told to run doesn't run away, has the photons
+  // and beats a flat mirror. Nothing that was tried is much sharper.
+  claim if Rig.new(night, run) returns stated_rig {
+    if succeeds and result.advised() is some(told) {
+      magnitude = night.stars()[told.star].magnitude
+      told.trial.gain < textbook_limit(stated_delay)
+        and stated_rig.sensor.photons(magnitude, 1.0) / F64(told.trial.speed) >= stated_least
+        and told.trial.blur.total() < result.baselines.flat
+        and every candidate in result.candidates {
+          every trial in candidate.trials { is_within_5_percent(told.trial, trial) }
+        }
+    }
+  }
+
+  // The operator is never told to open the loop for the setting that's already running.
+  claim if succeeds and result.current is some(now) and result.recommended is some(best) {
+    if now.choice.star == best.star
+        and now.choice.trial.speed == best.trial.speed
+        and now.choice.trial.gain == best.trial.gain {
+      now.verdict is :kept
     }
   }
 
