@@ -1,6 +1,6 @@
 #!/bin/sh
 # Runs the built program, $PROGRAM, on the most stars that the file allows, with the longest names,
-# the highest layer and the largest sensor and mirror. It takes about a minute.
+# the highest layer, the largest sensor and mirror, and a current setting. It takes about a minute.
 set -eu
 
 # Prints the night, given its stars.
@@ -15,7 +15,12 @@ night() {
   "guide_stars": [$1],
   "sensor": { "lenslets_across": 128 },
   "mirror": { "actuators_across": 129, "travel_um": 8 },
-  "loop": { "delay_frames": 2, "speeds_hz": [2000], "gains": [0.5] }
+  "loop": {
+    "delay_frames": 2,
+    "speeds_hz": [2000],
+    "gains": [0.5],
+    "current": { "star": "$(printf %040d 1)", "speed_hz": 1500, "gain": 0.4 }
+  }
 }
 JSON
 }
@@ -31,3 +36,4 @@ printed=$(night "$stars $last" | "$PROGRAM" - --seconds 0.1)
 echo "$printed"
 echo "$printed" | grep -qx 'Guide on target, and run the loop at 2000 Hz with a gain of 0.5.'
 [ "$(echo "$printed" | grep -c ' 2000  ')" = 20 ]
+echo "$printed" | grep -Eqx 'The current setting leaves [0-9]+ nm rms.'

@@ -14,3 +14,9 @@ check() {
 
 check paranal 'Run the loop at'
 check neighbors 'Guide on'
+
+# For the first example with a current setting, README.md shows how the report begins.
+current=$(grep '^    "current": ' "$top/README.md")
+sed "s/\"delay_frames\"/$current, &/" "$top/examples/paranal.json" | "$PROGRAM" - > printed
+sed -n '/^    Keep the loop at /,/^    That leaves /p' "$top/README.md" | sed 's/^    //' > expected
+head -n 3 printed | diff expected -
