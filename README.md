@@ -161,54 +161,52 @@ a real telescope to do somewhat worse, above all with only a few photons for eac
 Proved, for every night that the file allows and every run that finishes:
 - **The mirror.** The listed actuators are dead, and no others. A dead actuator stays flat, and no
   actuator goes beyond its travel.
-- **The delay.** The loop leaves the mirror alone until a measurement is as many frames old as its
-  delay, and from then on corrects it by just the measurement of that age. Nothing that the sensor
-  reads later has any effect on that frame.
-- **The trials.** Each star is tried once at every stated speed that it has the photons for, with
-  every stated gain that passes the stability check, and nothing else is but the current setting.
-  Each blur is that of a plain loop with the star, speed and gain that it's labeled with. That loop
-  starts flat, has the stated delay, travel and dead actuators, and gets each frame's own reading in
-  turn. So a trial doesn't depend on what else is tried.
-- **The stars.** A star's numbers don't depend on which other stars are listed, or on their order. A
-  star on the target has no offset in its blur, and gets the blurs of a `guide_star` of its magnitude.
+- **The delay.** The mirror stays flat until the first measurement is `delay_frames` old. From then on,
+  each frame's correction uses just the measurement of that age, and nothing newer affects it.
+- **What's tried.** Each star is tried once at every listed speed that it has the photons for, with
+  every listed gain that passes the stability check. The only other setting tried is the current one.
+- **Each setting's blur.** It comes from a loop with that star, speed and gain, which starts flat, gets
+  each frame's reading in turn, and has the file's delay, travel and dead actuators. It doesn't depend
+  on which other settings or stars are listed, or on their order.
+- **A star on the target** has no offset in its blur, and gets the blurs of a `guide_star` of its
+  magnitude.
 - **The photons.** A star is never recommended or kept at a speed that gives a fully lit lenslet
-  fewer than `min_photons`, and is only tried there as the current setting. Working out how many it
-  detects in a second is only tested.
-- **Stability.** A gain that's recommended or kept passes the check for the stated delay. A gain that
-  passes is at most 80% of the textbook's runaway gain, give or take 1e-9, and one that's a thousandth
-  or more below that always passes.
-- **The choice.** The best listed star and setting beat a flat mirror, and no listed setting that was
-  tried beats them. A tie goes to the star listed first, then the lower speed and then the lower gain.
-  There's a best whenever a listed setting that was tried beats a flat mirror.
-- **The current setting.** It's simulated with the stated star, speed and gain, and gets the blur and
-  parts that it would if it were listed. It's kept just if it passes the stability check, has the
-  photons, beats a flat mirror and is at most 5% blurrier than the best, if there is one. So it's
-  always kept if it is the best.
-- **The blur's parts.** Lag, noise, offset and detail add up to the loop's blur, and their percents
-  add up to 100. Noise is all that the loop leaves beyond a plain loop with the same star and setting
-  and no noise. The offset is all that remains beyond that noiseless loop guided on the target.
-- **The report.** It's the one for the night that was read, with the stated options, and nothing else
-  goes to standard output but the help. Its first line is the instruction for the current setting if
-  that's kept, or else for the best, or says that there's none, and the exit code agrees. Once the
-  options are accepted, a run ends without advice only if its file can't be read, is refused or lights
-  no lenslet, and then it exits with 2. It exits with 3 if the report or the help couldn't be written,
-  and not otherwise.
+  fewer than `min_photons`. Working out how many it detects in a second is only tested.
+- **Stability.** A gain that's recommended or kept passes the check for the file's delay. The check
+  passes gains up to 80% of the one at which the textbook says that the loop runs away. That limit may
+  be up to a thousandth lower, or 1e-9 higher.
+- **The choice.** The best is the sharpest listed star and setting that was tried, and there's a best
+  just if that beats a flat mirror. A tie goes to the star listed first, then the lower speed and then
+  the lower gain.
+- **The current setting.** It gets the blur and parts that it would if it were listed. It's kept just
+  if it passes the stability check, has the photons, beats a flat mirror and is at most 5% blurrier
+  than the best, if there is one. So it's always kept if it is the best.
+- **The blur's parts.** The squares of lag, noise, offset and detail add up to the square of the blur,
+  and their percents add up to 100. Noise and offset are as [defined above](#reading-the-blur).
+- **The report.** It's made from the night that was read and the options that were given, and nothing
+  else goes to standard output but the help. Its first line says to keep the current setting if that's
+  kept, or else to run the best, or else that there's no recommendation. That this line gives the right
+  star, speed and gain is only tested, as is every other number that's printed.
+- **The exit code.** It's 3 just if the report or the help couldn't be written. Once the options are
+  accepted, a run ends without a report only if its file can't be read, is refused or lights no
+  lenslet, and then it's 2. After a report, it's 0 if there's a best, and 1 if there's neither a best
+  nor a `current`. With a `current` and no best, the choice between 0 and 1 is only tested.
 
 Checked on every run, which stops with a panic if one fails:
-- No part of the blur is negative, every correction is a number, and no snapshot is left out.
+- No part of the blur is negative, every correction is a number, and no sample of the blur is left out.
 
 Only tested, since this is where the proofs stop:
 - That the real loop settles below the textbook's runaway gain and runs away above it, at every
   allowed delay.
 - Where a star's light crosses each layer, what the sensor reads from the air, and the blur that a
-  mirror's shape leaves. The plain loop in [src/plain_trial.stet](src/plain_trial.stet) shares that
-  code with the simulation. It's tested against a separate model and a classic integrator.
-- The snapshots' times, and the blurs of the flat and the instant mirror, which the choice and the
-  split between lag and detail rest on.
+  mirror's shape leaves. The proofs' own loop, in [src/plain_trial.stet](src/plain_trial.stet), shares
+  that code with the simulation. It's tested against a separate model and a classic integrator.
+- The moments at which blur is sampled, and the blurs of a flat mirror and of one with no lag or noise.
+  The choice, and the split between lag and detail, rest on those.
 - The physics, against the laws of Kolmogorov and von Kármán and the textbook's fitting error and
   noise formulas. It hasn't been compared with a real telescope.
-- Reading the file and the options, the report's wording, numbers, order and cautions, and that a
-  seed repeats. Scripts check the examples above, and variations of them.
+- Reading the file and the options, that `--seed` and `--seconds` take effect, and that a seed repeats.
+- The report's wording, order and cautions. Scripts check the examples above, and variations of them.
 - That the layers' heights have no effect with `guide_star`.
 - That `current` leaves the table and the other lines below it alone, and which reason is given when
   it can't stay.
