@@ -48,3 +48,49 @@ failed on that copy, and the committed program has none of them.
 - The first line keeps the wrong star.
 - A setting that's kept when no listed one can be recommended exits with 1.
 - `--seed` is ignored.
+
+## 2027-01-09, at 7c3cb4c
+No bug found. This second review looked at the physics, the instrument's layout, and how far one run
+can be trusted.
+
+### For the owner to decide
+All three come from judging on 1.5 s of one seed's air. The program keeps its rules for that air, but
+the report doesn't say how much is luck. README.md only advises a longer run for a gentle gain that
+hasn't settled. Should the default run be longer, or should the report or README.md warn of these?
+
+1. **In light wind, the default run can advise the wrong star.** Take examples/neighbors.json with
+   every wind at 2 m/s, a speed of 500, and gains of 0.1 and 0.3. List two stars of magnitude 10: A at
+   20 arcseconds toward 0°, and B at 25 toward 90°. The current setting is A, 500 Hz and 0.3. The report
+   says to change to B, for 372 nm against 425, with no caution about the run's length. With
+   `--seconds 300` it keeps A, at 379 nm against B's 439. So the operator would spoil an exposure for a
+   blurrier image. Of seeds 1 to 40, four advise the change, and the default is one of them. None does
+   with `--seconds 20`, or with the example's own winds.
+2. **When travel is short, the promised blur depends much on the seed.** Take examples/paranal.json
+   with a seeing of 1.2 and a travel of 2. The default run promises 259 nm and a Strehl ratio of 0.58,
+   and `--seed 9` promises 366 nm and 0.34. With `--seconds 60` it's 288 nm and 0.51. The advised
+   setting is the same in all three.
+3. **A loop that does harm can be kept.** Take examples/paranal.json with magnitude 19, so that no
+   listed speed has the photons, and a current setting of 10 Hz and 0.05. It's kept, at 904 nm against a
+   flat mirror's 925, and the exit code is 0. With `--seconds 60` it leaves 1180 nm against 1172, and
+   the exit code is 1. Of seeds 1 to 10, six keep it in the default run and none in the long one. This
+   matters least, since the image is poor either way.
+
+### Tried
+- A separate model, which integrates the air's spectrum through the loop's frequency response, on 14
+  setups with eight seeds each. They spanned openings of 0.1 to 39 m, outer scales of 1 to 1000 m,
+  delays of 1 to 100 and offsets of 1 to 600 arcseconds. The flat blur, lag and offset agreed to about
+  10%, except for the lag with an outer scale of 1 m (21 nm against the model's 26). With a delay of 1,
+  the noise followed the textbook's law for gains of 0.1 to 1.6 and for two magnitudes.
+- Sweeps of 2 to 49 actuators, 1 to 64 lenslets, obstructions up to 90%, travel from 0 to 1000, and a
+  dead actuator at a corner, at each rim and in the shadow. With all dead or no travel, it exits with 1.
+- About 2,000 random nights with slow loops and coarse instruments. None panicked. Each of the 631 that
+  kept the current setting was run again for 40 s. Eight of those then left over 20% more blur than the
+  best, and one no longer beat a flat mirror.
+- A byte order mark, CRLF, UTF-16, escaped keys, `500.0` and `5e2` as speeds, numbers that overflow,
+  nulls in fields with defaults, a file name that isn't UTF-8, and seeds at the ends of their range.
+  Each was read properly or exited with 2.
+- Stars whose names look like the report's own text, such as `<- best`, `this star`, `1000` and spaces.
+- One, three and four cores gave the same report. So did `stet build` and `stet release`, with options
+  before and after the file, a link and standard input.
+- Long lists and runs: 1,600 gains (10 s), 100 speeds (11 s), 100,000 repeats of a speed, a gain and a
+  dead actuator (under 1 s), and `--seconds 3600` at 100 Hz (11 s, with no growth in memory).
