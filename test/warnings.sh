@@ -1,0 +1,118 @@
+#!/bin/sh
+# Checks the whole report of the built program, $PROGRAM, on the owner's cases of numbers that can't
+# be trusted.
+set -eu
+
+# Writes night.json, given its layers, its star or stars, the loop's settings and any read noise.
+night() {
+  cat > night.json <<JSON
+{
+  "telescope": { "diameter_m": 8.0, "obstruction_m": 1.1, "science_wavelength_nm": 2200 },
+  "atmosphere": { "seeing_arcsec": 0.8, "outer_scale_m": 25, "layers": [$1] },
+  $2,
+  "sensor": { "lenslets_across": 16, "throughput": 0.3, "read_noise_e": ${4:-0.5} },
+  "mirror": { "actuators_across": 17, "travel_um": 3.5, "dead": [{ "row": 4, "column": 11 }] },
+  "loop": { "delay_frames": 2, $3 }
+}
+JSON
+}
+
+# Prints three layers, given their winds from the ground up.
+layers() {
+  cat <<JSON
+{ "weight": 60, "wind_m_s": $1, "toward_deg": 160, "height_m": 100 },
+{ "weight": 25, "wind_m_s": $2, "toward_deg": 120, "height_m": 4000 },
+{ "weight": 15, "wind_m_s": $3, "toward_deg": 85, "height_m": 11000 }
+JSON
+}
+
+# Prints two stars, given the second one's magnitude.
+two_stars() {
+  cat <<JSON
+"guide_stars": [
+  { "name": "A", "magnitude": 10, "offset_arcsec": 20, "toward_deg": 0 },
+  { "name": "B", "magnitude": $1, "offset_arcsec": 25, "toward_deg": 90 }]
+JSON
+}
+
+# Takes any options, and reads the expected report. The exit code has to be 0.
+check() {
+  "$PROGRAM" night.json "$@" > printed
+  diff - printed
+}
+
+two_gains='"speeds_hz": [500], "gains": [0.1, 0.3]'
+
+# In light wind, a short run prefers the star that's really blurrier.
+night "$(layers 2 2 2)" "$(two_stars 10)" \
+  "$two_gains"', "current": { "star": "A", "speed_hz": 500, "gain": 0.3 }'
+check <<'REPORT'
+Guide on B, and run the loop at 500 Hz with a gain of 0.3.
+
+That leaves 372 nm rms of the air's 1343 nm, for a Strehl ratio of 0.32 at 2200 nm.
+  lag             18 nm   0%
+  noise           28 nm   1%  #
+  star offset    342 nm  84%  ##########################################
+  mirror detail  142 nm  15%  ########
+
+The best setting for each star (photons for each lenslet and frame, blur in nm rms):
+star   Hz  photons  gain  blur  lag  noise  offset  detail  Strehl
+B     500    150.0   0.3   372   18     28     342     142    0.32  <- best
+A     500    150.0   0.3   425   18     28     399     142    0.23
+
+The current setting leaves 425 nm rms.
+With a delay of 2 frames, the loop runs away at a gain of 1, and gains up to 0.8 pass the check.
+Dead actuators or limited travel raise the mirror's detail from 137 to 142 nm.
+The best gain is the highest that was tried, so a higher one may do better.
+The high air moves too little in this run, so the stars' order may be luck. Raise --seconds to 15.
+
+Simulated 2 s with seed 1: r0 is 12.6 cm, and the sensor has 204 lit lenslets.
+REPORT
+
+# A run of the length that it names has no warning, and keeps the sharper star.
+check --seconds 15 <<'REPORT'
+Keep guiding on A, with the loop at 500 Hz and a gain of 0.3.
+
+That leaves 369 nm rms of the air's 986 nm, for a Strehl ratio of 0.33 at 2200 nm.
+  lag             13 nm   0%
+  noise           29 nm   1%  #
+  star offset    339 nm  84%  ##########################################
+  mirror detail  143 nm  15%  ########
+
+The best setting for each star (photons for each lenslet and frame, blur in nm rms):
+star   Hz  photons  gain  blur  lag  noise  offset  detail  Strehl
+A     500    150.0   0.1   367   38     14     336     143    0.33  <- best
+B     500    150.0   0.3   486   13     29     464     143    0.15
+
+With a delay of 2 frames, the loop runs away at a gain of 1, and gains up to 0.8 pass the check.
+Dead actuators or limited travel raise the mirror's detail from 137 to 143 nm.
+The best gain is the lowest that was tried, so a lower one may do better.
+
+Simulated 15 s with seed 1: r0 is 12.6 cm, and the sensor has 204 lit lenslets.
+REPORT
+
+# A strong wind at the ground counts for little.
+night "$(layers 20 2 2)" "$(two_stars 10)" "$two_gains"
+check --all <<'REPORT'
+Guide on B, and run the loop at 500 Hz with a gain of 0.3.
+
+That leaves 380 nm rms of the air's 957 nm, for a Strehl ratio of 0.31 at 2200 nm.
+  lag             94 nm   6%  ###
+  noise           28 nm   1%  #
+  star offset    340 nm  79%  ########################################
+  mirror detail  140 nm  14%  #######
+
+Every stable setting (photons for each lenslet and frame, blur in nm rms):
+star   Hz  photons  gain  blur  lag  noise  offset  detail  Strehl
+A     500    150.0   0.1   476  228     14     394     140    0.16
+A     500    150.0   0.3   432   94     28     396     140    0.22
+B     500    150.0   0.1   437  228     14     346     140    0.21
+B     500    150.0   0.3   380   94     28     340     140    0.31  <- best
+
+With a delay of 2 frames, the loop runs away at a gain of 1, and gains up to 0.8 pass the check.
+Dead actuators or limited travel raise the mirror's detail from 137 to 140 nm.
+The best gain is the highest that was tried, so a higher one may do better.
+The high air moves too little in this run, so the stars' order may be luck. Raise --seconds to 13.
+
+Simulated 2 s with seed 1: r0 is 12.6 cm, and the sensor has 204 lit lenslets.
+REPORT
