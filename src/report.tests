@@ -1,7 +1,7 @@
 import ./advice { Current, Verdict }
 import ./blur { Blur }
 import ./mirror { Mirror }
-import ./night { Control, GuideStar, Star, Telescope }
+import ./night { Control, GuideStar, Layer, Star, Telescope }
 import ./samples { small_json, small_night, with_stars }
 import ./servo { Servo }
 import ./simulation { Baselines }
@@ -486,4 +486,66 @@ test "with guide_stars, a setting that's kept is named with its own star" {
   current = Current { choice: Choice { star: 3, trial: unlisted(1600) }, verdict: :kept }
   expect text(tonight, run, Advice { ..advice, current }, lists_all: false).lines()[0]
     == "Keep guiding on dim, with the loop at 400 Hz and a gain of 0.35."
+}
+
+const may_be_luck = "The high air moves too little in this run, so the stars' order may be luck."
+
+// Few values, so that layers often share a wind, and it often moves exactly 30 m.
+data DrawnLayer { weight: Step, height: Step, wind: Step }
+
+fn DrawnLayer.weight_tenths(self) -> Int { [0, 1, 7, 33, 600][@weight - 1] }
+fn DrawnLayer.height_dm(self) -> Int { [0, 3, 1001, 43_210, 1_000_000][@height - 1] }
+
+test "a table of several stars is called luck just if the high air moves less than 30 m" (
+  drawn: [DrawnLayer; 3],
+  is_uniform: Bool,
+  is_tried: [Bool; 3],
+  has_best: Bool,
+  lists_all: Bool,
+  length: Step,
+) {
+  if drawn.all(layer => layer.weight_tenths() == 0) { return }
+  winds_mm_s = drawn.map(layer => {
+    [0, 10, 300, 2000, 15_000][(if is_uniform { drawn[0].wind } else { layer.wind }) - 1]
+  })
+
+  layers = List.filled_by(3, i => Layer {
+    weight: F64(drawn[i].weight_tenths()) / 10.0,
+    wind_m_s: F64(winds_mm_s[i]) / 1000.0,
+    toward_deg: 120.0 * F64(i),
+    height_m: F64(drawn[i].height_dm()) / 10.0,
+  })
+
+  // The ticket's rule, in whole numbers.
+  counts = drawn.map(layer => layer.weight_tenths() * layer.height_dm())
+  counted_winds = List.filled_by(3, i => counts[i] * winds_mm_s[i]).sum()
+  tenths = [1, 20, 149, 1000, 36_000][length - 1]
+  is_short = counts.sum() > 0 and counted_winds * tenths < 300_000 * counts.sum()
+  remedy = if counted_winds == 0 or counted_winds * 3600 < 30_000 * counts.sum() {
+    "Try other seeds."
+  } else {
+    "Raise --seconds to {(30_000 * counts.sum()).ceil_div(counted_winds)}."
+  }
+
+  (sample_night, sample) = several_stars()
+  var tonight = sample_night, advice = sample
+  for i in 0..3 {
+    if not is_tried[i] { advice.candidates[i].trials.clear() }
+  }
+
+  if not (has_best and is_tried[1]) { advice.recommended = none }
+  timed = Run { ..run, seconds: F64(tenths) / 10.0 }
+  tonight.atmosphere.layers[0].wind_m_s = 500.0
+  in_a_gale = text(tonight, timed, advice, lists_all)
+  expect not in_a_gale.contains(may_be_luck)
+
+  tonight.atmosphere.layers = layers
+  warning = if is_short and is_tried.count(has_row => has_row) >= 2 {
+    "{may_be_luck} {remedy}\n"
+  } else {
+    ""
+  }
+
+  expect text(tonight, timed, advice, lists_all)
+    == in_a_gale.replace("\nSimulated", "{warning}\nSimulated")
 }
