@@ -29,6 +29,8 @@
 12. The current setting's numbers are exactly those that it would get if it were listed.
 13. The table and the lines about the listed settings don't depend on `current`, and the report on a
     file without `current` says nothing of it.
+14. A table with two or more stars gets the warning about the high air just if that moves less than
+    30 m in the run. Running again for the seconds that the warning names takes it away.
 
 ## Other rules
 - A measurement's age is counted by frame number. With a delay of 2, what the sensor collects during
@@ -63,6 +65,8 @@
   the flat start's error is left at some time after the first quarter. If no listed setting beats a
   flat mirror, it says that of any whose noise, offset and detail alone would. It never says that of
   the current setting.
+- The 30 m is judged exactly, on the decimals that were written, so 0.3 m/s needs 100 s. Stars with
+  different names are different stars, and the warning comes even if nothing is recommended.
 - Dead actuators, running out of travel and what the sensor is too coarse to read all count as the
   mirror's detail. The remark on dead actuators and travel is about the target, whichever star is chosen.
 - A mirror that's far finer than its sensor is simulated, however long that takes.

@@ -3,6 +3,7 @@ import unicode
 import ./advice { Advice, Candidate, Choice }
 import ./air
 import ./blur { strehl_ratio }
+import ./high_wind { HighWind }
 import ./night { Night }
 import ./sensor { has_enough_photons, top_speed }
 import ./simulation { Run, Trial }
@@ -31,7 +32,10 @@ pub fn text(night: Night, run: Run, advice: Advice, lists_all: Bool) -> Text {
   }
 
   if has_trials(advice) { sections.push(trial_table(night, advice, lists_all)) }
-  lines = on_current(advice) + remarks(night, advice) + cautions(night, run, advice)
+  lines = on_current(advice)
+    + remarks(night, advice)
+    + cautions(night, run, advice)
+    + on_high_air(night, run, advice)
   sections.push(lines.map(line => "{line}\n").join(""))
   sections.push(conditions(night, run, advice))
   sections.join("\n")
@@ -281,6 +285,26 @@ fn Standing.cautions(self, setting: Str) -> List<Text> {
 
 fn at_edge(setting: Str, end: Str, beyond: Str) -> Text {
   "The best {setting} is the {end} that was tried, so a {beyond} one may do better."
+}
+
+// Says if the table ranks stars on too little of the air that tells them apart.
+fn on_high_air(night: Night, run: Run, advice: Advice) -> List<Text> {
+  if advice.candidates.count(candidate => not candidate.trials.is_empty()) < 2 { return [] }
+  wind = HighWind(night.atmosphere.layers)
+  if wind.is_enough(run.seconds) { return [] }
+  remedy = match wind.seconds_needed() {
+    some(seconds) => "Raise --seconds to {seconds}."
+    none => "Try other seeds."
+  }
+
+  ["The high air moves too little in this run, so the stars' order may be luck. {remedy}"]
+}
+
+// Running for the seconds that the warning names takes it away, whatever that run finds.
+pub proof fn longer_run_is_enough(night: Night, run: Run, advice: Advice) {
+  claim if HighWind(night.atmosphere.layers).seconds_needed() is some(seconds) {
+    on_high_air(night, Run { ..run, seconds: F64(seconds) }, advice).is_empty()
+  }
 }
 
 fn conditions(night: Night, run: Run, advice: Advice) -> Text {

@@ -388,6 +388,7 @@ test "with guide_stars, it names the star, and has a row for each that was tried
     The best speed is the lowest that was tried, so a lower one may do better.
     The best speed is the highest that was tried, so a higher one may do better.
     The best gain is the lowest that was tried, so a lower one may do better.
+    The high air moves too little in this run, so the stars' order may be luck. Raise --seconds to 3.
 
     Simulated 1.5 s with seed 7: r0 is 12.6 cm, and the sensor has 12 lit lenslets.
 
