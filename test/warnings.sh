@@ -116,3 +116,75 @@ The high air moves too little in this run, so the stars' order may be luck. Rais
 
 Simulated 2 s with seed 1: r0 is 12.6 cm, and the sensor has 204 lit lenslets.
 REPORT
+
+# No run is long enough for still air, and a setting that's kept hasn't settled either.
+night "$(layers 0 0 0)" "$(two_stars 10)" \
+  "$two_gains"', "current": { "star": "A", "speed_hz": 100, "gain": 0.05 }'
+check <<'REPORT'
+Keep guiding on A, with the loop at 100 Hz and a gain of 0.05.
+
+That leaves 409 nm rms of the air's 1194 nm, for a Strehl ratio of 0.26 at 2200 nm.
+  lag             21 nm   0%
+  noise            4 nm   0%
+  star offset    384 nm  88%  ############################################
+  mirror detail  139 nm  12%  ######
+
+The best setting for each star (photons for each lenslet and frame, blur in nm rms):
+star   Hz  photons  gain  blur  lag  noise  offset  detail  Strehl
+A     500    150.0   0.1   413    0     14     388     139    0.25  <- best
+B     500    150.0   0.1   416    0     14     392     139    0.24
+
+The run is too short for the current setting to settle, so its blur may be wrong. Raise --seconds.
+With a delay of 2 frames, the loop runs away at a gain of 1, and gains up to 0.8 pass the check.
+Dead actuators or limited travel raise the mirror's detail from 135 to 139 nm.
+The best gain is the lowest that was tried, so a lower one may do better.
+The high air moves too little in this run, so the stars' order may be luck. Try other seeds.
+
+Simulated 2 s with seed 1: r0 is 12.6 cm, and the sensor has 204 lit lenslets.
+REPORT
+
+# A slow current setting is given up, though a longer run would keep it.
+night "$(layers 0.2 0.2 0.2)" '"guide_star": { "magnitude": 15 }' \
+  '"speeds_hz": [250, 500], "gains": [0.1, 0.2, 0.4], "current": { "speed_hz": 100, "gain": 0.015 }'
+check <<'REPORT'
+Run the loop at 250 Hz with a gain of 0.1.
+
+That leaves 228 nm rms of the air's 1175 nm, for a Strehl ratio of 0.65 at 2200 nm.
+  lag              0 nm   0%
+  noise          180 nm  62%  ###############################
+  mirror detail  140 nm  38%  ###################
+
+The best gain at each speed (photons for each lenslet and frame, blur in nm rms):
+ Hz  photons  gain  blur  lag  noise  detail  Strehl
+250      3.0   0.1   228    0    180     140    0.65  <- best
+500      1.5   0.1   356    0    328     140    0.36
+
+The current setting leaves 307 nm rms.
+The run is too short for the current setting to settle, so its blur may be wrong. Raise --seconds.
+With a delay of 2 frames, the loop runs away at a gain of 1, and gains up to 0.8 pass the check.
+Dead actuators or limited travel raise the mirror's detail from 135 to 140 nm.
+The best speed is the lowest that was tried, so a lower one may do better.
+The best gain is the lowest that was tried, so a lower one may do better.
+
+Simulated 2 s with seed 1: r0 is 12.6 cm, and the sensor has 204 lit lenslets.
+REPORT
+
+# A slow current setting is kept, though over a longer run it's worse than a flat mirror.
+night "$(layers 8 15 32)" '"guide_star": { "magnitude": 19 }' \
+  '"speeds_hz": [100, 250, 500, 1000, 2000], "current": { "speed_hz": 10, "gain": 0.05 }'
+check <<'REPORT'
+Keep the loop at 10 Hz with a gain of 0.05.
+
+That leaves 904 nm rms of the air's 925 nm, for a Strehl ratio of 0.00 at 2200 nm.
+  lag            882 nm  95%  ################################################
+  noise          140 nm   3%  ##
+  mirror detail  140 nm   2%  #
+
+The run is too short for the current setting to settle, so its blur may be wrong. Raise --seconds.
+With a delay of 2 frames, the loop runs away at a gain of 1, and gains up to 0.8 pass the check.
+Gains that fail it weren't tried: 0.9, 1, 1.2, 1.4, 1.6.
+The sensor's least photon count is 1, which this star gives up to 18 Hz. Faster speeds weren't tried: 100, 250, 500, 1000, 2000.
+Dead actuators or limited travel raise the mirror's detail from 137 to 140 nm.
+
+Simulated 2 s with seed 1: r0 is 12.6 cm, and the sensor has 204 lit lenslets.
+REPORT
