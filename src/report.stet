@@ -20,6 +20,16 @@ pub fn text(night: Night, run: Run, advice: Advice, lists_all: Bool) -> Text {
     result.starts_with("No recommendation: ")
   }
 
+  // A stable current setting that hasn't settled is never shown without a warning, kept or not.
+  claim if advice.current is some(now) {
+    (star, trial) = (advice.candidates[now.choice.star], now.choice.trial)
+    if is_stable(trial.gain, night.control.delay_frames)
+        and star.photon_rate / F64(trial.speed) >= night.sensor.min_photons
+        and not trial.has_settled(night.control.delay_frames, run) {
+      result.contains(current_unsettled)
+    }
+  }
+
   var sections = List<Text>()
   if advice.current is some(now) and now.verdict is :kept {
     sections.push(instruction_to_keep(night, advice, now.choice))
@@ -36,9 +46,37 @@ pub fn text(night: Night, run: Run, advice: Advice, lists_all: Bool) -> Text {
     + remarks(night, advice)
     + cautions(night, run, advice)
     + on_high_air(night, run, advice)
-  sections.push(lines.map(line => "{line}\n").join(""))
+  sections.push(paragraph(lines))
   sections.push(conditions(night, run, advice))
-  sections.join("\n")
+  joined(sections, "\n")
+}
+
+fn paragraph(lines: [Text]) -> Text {
+  claim every line in lines { result.contains(line) }
+
+  joined(lines.map(line => "{line}\n"), "")
+}
+
+// Joins the parts, and loses nothing that they say.
+fn joined(parts: [Text], separator: Str) -> Text {
+  claim if parts.size > 0 { result.starts_with(parts[0]) }
+  claim every part in parts {
+    every words: Text {
+      if part.contains(words) { result.contains(words) }
+    }
+  }
+
+  proof join_keeps_parts(parts.map(part => part.bytes), separator)
+  parts.join(separator)
+}
+
+proof fn join_keeps_parts(parts: [[u8]], separator: [u8]) {
+  claim if parts.size > 0 { parts.join(separator).starts_with(parts[0]) }
+  claim every part in parts {
+    every words: Text {
+      if part.contains(words) { parts.join(separator).contains(words) }
+    }
+  }
 }
 
 fn has_trials(advice: Advice) -> Bool {
@@ -191,6 +229,9 @@ fn on_current(advice: Advice) -> List<Text> {
 
   ["The loop can't stay as it is, since {reason}.", leaves]
 }
+
+const current_unsettled = "The run is too short for the current setting to settle, so its blur may "
+  + "be wrong. Raise --seconds."
 
 fn remarks(night: Night, advice: Advice) -> List<Text> {
   delay = night.control.delay_frames
