@@ -31,6 +31,7 @@
     file without `current` says nothing of it.
 14. A table with two or more stars gets the warning about the high air just if that moves less than
     30 m in the run. Running again for the seconds that the warning names takes it away.
+15. A stable current setting that has the photons but hasn't settled is warned of, kept or not.
 
 ## Other rules
 - A measurement's age is counted by frame number. With a delay of 2, what the sensor collects during
@@ -63,8 +64,8 @@
   the best listed setting's star, even if the current setting is kept.
 - It also says if the best setting is too slow to settle in the run, which means that a thousandth of
   the flat start's error is left at some time after the first quarter. If no listed setting beats a
-  flat mirror, it says that of any whose noise, offset and detail alone would. It never says that of
-  the current setting.
+  flat mirror, it says that of any whose noise, offset and detail alone would. The current setting
+  is judged by the same thousandth, and has its own line, so a report may have both.
 - The 30 m is judged exactly, on the decimals that were written, so 0.3 m/s needs 100 s. Stars with
   different names are different stars, and the warning comes even if nothing is recommended.
 - Dead actuators, running out of travel and what the sensor is too coarse to read all count as the

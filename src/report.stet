@@ -43,6 +43,7 @@ pub fn text(night: Night, run: Run, advice: Advice, lists_all: Bool) -> Text {
 
   if has_trials(advice) { sections.push(trial_table(night, advice, lists_all)) }
   lines = on_current(advice)
+    + doubts_on_current(night, run, advice)
     + remarks(night, advice)
     + cautions(night, run, advice)
     + on_high_air(night, run, advice)
@@ -232,6 +233,19 @@ fn on_current(advice: Advice) -> List<Text> {
 
 const current_unsettled = "The run is too short for the current setting to settle, so its blur may "
   + "be wrong. Raise --seconds."
+
+// Says if the current setting's blur can't be trusted, whether or not it's kept.
+fn doubts_on_current(night: Night, run: Run, advice: Advice) -> List<Text> {
+  current = advice.current?.choice else return []
+  (trial, delay) = (current.trial, night.control.delay_frames)
+  photon_rate = advice.candidates[current.star].photon_rate
+  if not has_enough_photons(photon_rate, trial.speed, night.sensor.min_photons) { return [] }
+  if is_stable(trial.gain, delay) and not trial.has_settled(delay, run) {
+    return [current_unsettled]
+  }
+
+  []
+}
 
 fn remarks(night: Night, advice: Advice) -> List<Text> {
   delay = night.control.delay_frames

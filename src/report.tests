@@ -550,3 +550,31 @@ test "a table of several stars is called luck just if the high air moves less th
   expect text(tonight, timed, advice, lists_all)
     == in_a_gale.replace("\nSimulated", "{warning}\nSimulated")
 }
+
+test "any doubt about the current setting's blur comes right before the delay, for any verdict" (
+  speed: Hundredths,
+  gain: Hundredths,
+  verdict: Verdict,
+  has_best: Bool,
+) {
+  // The best star has the photons for 400 Hz, the current one for 200 Hz, and gains up to 0.8 pass.
+  (tonight, sample) = several_stars()
+  before = Advice { ..sample, recommended: if has_best { sample.recommended } else { none } }
+  trial = off_target(4 * speed, F64(gain) / 100.0, 0)
+  current = Current { choice: Choice { star: 2, trial }, verdict }
+  after = Advice { ..before, current }
+  var doubts = List<Text>()
+  if trial.speed <= 200 and gain <= 80 {
+    as_listed = cautions(tonight, run, only(trial.speed, trial.gain))
+    if as_listed.has(too_short) { doubts.push(current_unsettled) }
+  }
+
+  expect below_table(text(tonight, run, after, lists_all: false))
+    == on_current(after) + doubts + below_table(text(tonight, run, before, lists_all: false))
+}
+
+// Returns the lines between a report's table and its last line.
+fn below_table(report: Str) -> List<Text> {
+  sections = report.split_text("\n\n").list()
+  sections[sections.size - 2].lines().map(line => copy line)
+}
