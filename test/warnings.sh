@@ -188,3 +188,56 @@ Dead actuators or limited travel raise the mirror's detail from 137 to 140 nm.
 
 Simulated 2 s with seed 1: r0 is 12.6 cm, and the sensor has 204 lit lenslets.
 REPORT
+
+# A current setting with 0.02 photons a frame looks sharper than the advice.
+night "$(layers 8 15 32)" '"guide_star": { "magnitude": 18 }' \
+  '"speeds_hz": [20, 40], "current": { "speed_hz": 2000, "gain": 0.01 }' 0
+check <<'REPORT'
+Run the loop at 40 Hz with a gain of 0.3.
+
+That leaves 727 nm rms of the air's 925 nm, for a Strehl ratio of 0.01 at 2200 nm.
+  lag            650 nm  80%  ########################################
+  noise          296 nm  16%  ########
+  mirror detail  140 nm   4%  ##
+
+The best gain at each speed (photons for each lenslet and frame, blur in nm rms):
+Hz  photons  gain  blur  lag  noise  detail  Strehl
+20      2.4  0.07   870  855     76     140    0.00
+40      1.2   0.3   727  650    296     140    0.01  <- best
+
+The loop can't stay as it is, since its star is too faint for its speed.
+The current setting leaves 510 nm rms.
+The current setting has too few photons, so expect more blur than that.
+With a delay of 2 frames, the loop runs away at a gain of 1, and gains up to 0.8 pass the check.
+Gains that fail it weren't tried: 0.9, 1, 1.2, 1.4, 1.6.
+Dead actuators or limited travel raise the mirror's detail from 137 to 140 nm.
+The best speed is the highest that was tried, so a higher one may do better.
+
+Simulated 2 s with seed 1: r0 is 12.6 cm, and the sensor has 204 lit lenslets.
+REPORT
+
+# The current star lacks photons and is too blurry anyway. It has no row, so no order is in doubt.
+night "$(layers 2 2 2)" "$(two_stars 17)" \
+  "$two_gains"', "current": { "star": "B", "speed_hz": 500, "gain": 0.01 }'
+check <<'REPORT'
+Guide on A, and run the loop at 500 Hz with a gain of 0.3.
+
+That leaves 425 nm rms of the air's 1343 nm, for a Strehl ratio of 0.23 at 2200 nm.
+  lag             18 nm   0%
+  noise           28 nm   1%  #
+  star offset    399 nm  88%  ############################################
+  mirror detail  142 nm  11%  ######
+
+The best setting for each star (photons for each lenslet and frame, blur in nm rms):
+star   Hz  photons  gain  blur  lag  noise  offset  detail  Strehl
+A     500    150.0   0.3   425   18     28     399     142    0.23  <- best
+
+The current setting leaves 797 nm rms.
+The current setting has too few photons, so expect more blur than that.
+With a delay of 2 frames, the loop runs away at a gain of 1, and gains up to 0.8 pass the check.
+The sensor's least photon count is 1, which B gives up to 118 Hz. Faster speeds weren't tried: 500.
+Dead actuators or limited travel raise the mirror's detail from 137 to 142 nm.
+The best gain is the highest that was tried, so a higher one may do better.
+
+Simulated 2 s with seed 1: r0 is 12.6 cm, and the sensor has 204 lit lenslets.
+REPORT
