@@ -20,12 +20,14 @@ pub fn text(night: Night, run: Run, advice: Advice, lists_all: Bool) -> Text {
     result.starts_with("No recommendation: ")
   }
 
-  // A stable current setting that hasn't settled is never shown without a warning, kept or not.
+  // Whatever its verdict, the current setting is never shown without a warning if it lacks photons,
+  // or is stable and hasn't settled.
   claim if advice.current is some(now) {
     (star, trial) = (advice.candidates[now.choice.star], now.choice.trial)
-    if is_stable(trial.gain, night.control.delay_frames)
-        and star.photon_rate / F64(trial.speed) >= night.sensor.min_photons
-        and not trial.has_settled(night.control.delay_frames, run) {
+    delay = night.control.delay_frames
+    if not (star.photon_rate / F64(trial.speed) >= night.sensor.min_photons) {
+      result.contains(current_starved)
+    } else if is_stable(trial.gain, delay) and not trial.has_settled(delay, run) {
       result.contains(current_unsettled)
     }
   }
@@ -230,6 +232,8 @@ fn on_current(advice: Advice) -> List<Text> {
 
   ["The loop can't stay as it is, since {reason}.", leaves]
 }
+
+const current_starved = "The current setting has too few photons, so expect more blur than that."
 
 const current_unsettled = "The run is too short for the current setting to settle, so its blur may "
   + "be wrong. Raise --seconds."

@@ -564,7 +564,9 @@ test "any doubt about the current setting's blur comes right before the delay, f
   current = Current { choice: Choice { star: 2, trial }, verdict }
   after = Advice { ..before, current }
   var doubts = List<Text>()
-  if trial.speed <= 200 and gain <= 80 {
+  if trial.speed > 200 {
+    doubts.push(current_starved)
+  } else if gain <= 80 {
     as_listed = cautions(tonight, run, only(trial.speed, trial.gain))
     if as_listed.has(too_short) { doubts.push(current_unsettled) }
   }
