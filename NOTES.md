@@ -1,13 +1,7 @@
 # Notes
 
 ## Open questions about the spec
-- **Should a current setting be kept if it's sharp enough, but breaks rule 4, 5 or 6?** The 5% rule
-  alone would keep a gain that fails the stability check, a speed with too few photons, or a setting
-  that's no better than a flat mirror. For now those rules win. The advice is the same as without
-  `current`, and one more line says why the setting can't be kept.
-- **Should the report give the blur of a current setting that fails the stability check or has too
-  few photons?** A listed one isn't simulated, so it has no numbers to match. For now the current one
-  is simulated and its blur is given, though the simulation flatters a loop that has lost its spots.
+None.
 
 ## Rules that must always hold
 1. A correction uses only measurements that are at least the stated number of frames old.
@@ -31,7 +25,8 @@
     file without `current` says nothing of it.
 14. A table with two or more stars gets the warning about the high air just if that moves less than
     30 m in the run. Running again for the seconds that the warning names takes it away.
-15. A stable current setting that has the photons but hasn't settled is warned of, kept or not.
+15. A current setting that lacks photons, or is stable and hasn't settled, never goes without a
+    warning.
 
 ## Other rules
 - A measurement's age is counted by frame number. With a delay of 2, what the sensor collects during
@@ -47,7 +42,8 @@
   out of range is still refused.
 - Each star that loses a speed gets its own line about photons, in the file's order. One that loses
   them all has no row in the table. Stars that tie in the table are in the file's order.
-- A listed gain that fails the stability check isn't simulated.
+- A listed gain that fails the stability check isn't simulated. The current setting always is, and its
+  blur is given even if it's unstable, short of photons or no better than flat.
 - The 5% is judged exactly, on the mean squares in whole nm² that every blur is kept in.
 - The line on why the current setting can't be kept comes just before the one with its blur, and only
   if that blur alone would have kept it. It gives one reason: the gain, or else the photons, or else

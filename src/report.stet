@@ -243,7 +243,10 @@ fn doubts_on_current(night: Night, run: Run, advice: Advice) -> List<Text> {
   current = advice.current?.choice else return []
   (trial, delay) = (current.trial, night.control.delay_frames)
   photon_rate = advice.candidates[current.star].photon_rate
-  if not has_enough_photons(photon_rate, trial.speed, night.sensor.min_photons) { return [] }
+  if not has_enough_photons(photon_rate, trial.speed, night.sensor.min_photons) {
+    return [current_starved]
+  }
+
   if is_stable(trial.gain, delay) and not trial.has_settled(delay, run) {
     return [current_unsettled]
   }
