@@ -364,6 +364,8 @@ fn on_high_air(night: Night, run: Run, advice: Advice) -> List<Text> {
 
 // Running for the seconds that the warning names takes it away, whatever that run finds.
 pub proof fn longer_run_is_enough(night: Night, run: Run, advice: Advice) {
+  require night.has_star_list()
+
   claim if HighWind(night.atmosphere.layers).seconds_needed() is some(seconds) {
     on_high_air(night, Run { ..run, seconds: F64(seconds) }, advice).is_empty()
   }
