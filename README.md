@@ -5,7 +5,8 @@ star. It blows seeded layers of turbulence past the telescope, measures their sl
 noise, and bends the mirror in a delayed feedback loop, once for each setting. Then it divides the
 blur that's left among lag, noise and the mirror's limited detail. Given several stars near the
 target, it [chooses the star too](#choosing-a-guide-star). Given the setting that's running
-now, it [says when that can stay](#keeping-the-current-setting).
+now, it [says when that can stay](#keeping-the-current-setting). It also
+[warns of some numbers that can't be trusted](#how-far-to-trust-a-run).
 
     stet build -o tmp/mirrortune
     tmp/mirrortune examples/paranal.json
@@ -100,13 +101,41 @@ also needs a `star`, and the first line is like `Keep guiding on B, with the loo
 of 0.2.`
 
 If it isn't kept, the advice and the exit code are the same as without `current`, and a line such as
-`The current setting leaves 236 nm rms.` comes just before the one about the delay. Either way, the
-table, its `<- best` and the other lines below it are about the listed settings alone.
+`The current setting leaves 236 nm rms.` comes below the table. Either way, the table, its `<- best`
+and the lines from the one about the delay onward are about the listed settings alone.
 
 A setting is never kept if its gain fails the stability check, its star is too faint for its speed, or
 it does no better than a flat mirror. If its blur alone would have kept it, the report says why it
-can't stay. Don't trust the blur of a setting with too few photons, since the simulated sensor never
-loses its spots.
+can't stay. Its blur is still given.
+
+## How far to trust a run
+A run is one short stretch of air. A longer run (`--seconds`) or other seeds (`--seed`) show how much
+of its answer is luck. That can be a lot when travel is short. With a seeing of 1.2 and a travel of 2,
+the first example promises a Strehl ratio of 0.58. It's 0.34 with `--seed 9`, and 0.51 with
+`--seconds 60`. The advised setting is the same in all three, and the report gives no warning.
+
+Three lines warn of other doubts. None of them changes the advice or the exit code.
+
+    The high air moves too little in this run, so the stars' order may be luck. Raise --seconds to 15.
+
+This follows the other cautions if the table has two or more different stars, and the high wind times
+the run's seconds is under 30 m. The high wind is the mean of the layers' wind speeds, each counted by
+its weight times its height. The number is the least whole number of seconds that reaches 30 m. If even
+3600 doesn't, the second sentence is `Try other seeds.` There's no such line if every layer's weight
+times height is 0. Close stars can still swap places when there's no warning.
+
+    The run is too short for the current setting to settle, so its blur may be wrong. Raise --seconds.
+
+The simulation starts the current setting from a flat mirror, like any other. This line says that it
+passes the stability check and has the photons, but hasn't settled by the end of the run's first
+quarter. It comes whether or not the setting is kept. The best listed setting has its own caution
+about settling, so a report may have both.
+
+    The current setting has too few photons, so expect more blur than that.
+
+This comes whenever the current star is too faint for the current speed, whatever the gain and the
+blur. The simulated sensor never loses its spots, so it flatters such a loop. Either line about the
+current setting comes just before the one about the delay.
 
 ## The night's file
 Copy [examples/paranal.json](examples/paranal.json) or [examples/neighbors.json](examples/neighbors.json).
@@ -150,8 +179,8 @@ Blur is judged on the target. The parts add up as squares, and the percents are 
 - **Lag** is the rest. It comes from the delay, the length of a frame and a gentle gain.
 
 Every setting is judged after the same first quarter of the run. So in almost still air, a gentle gain
-can lose unfairly, because it hasn't yet settled, and the report doesn't warn of that. The remedy is a
-longer run, with `--seconds`.
+can lose unfairly, because it hasn't yet settled. The report warns of that for the current setting, but
+not for a listed one that loses to the best. The remedy is a longer run, with `--seconds`.
 
 The air is frozen von Kármán turbulence, the sensor is linear with Gaussian centroid noise, and the
 loop is a pseudo-open-loop integrator. There's no sky background, scintillation or vibration. So expect
@@ -181,6 +210,10 @@ Proved, for every night that the file allows and every run that finishes:
 - **The current setting.** It gets the blur and parts that it would if it were listed. It's kept just
   if it passes the stability check, has the photons, beats a flat mirror and is at most 5% blurrier
   than the best, if there is one. So it's always kept if it is the best.
+- **The warnings.** If the current setting lacks photons, the report says so. If it has them and passes
+  the stability check, but hasn't settled, the report says that. Running for the seconds that are worked
+  out for the warning about the high air takes that warning away. Working out how far the high air
+  moves, and whether a loop has settled, is only tested.
 - **The blur's parts.** The squares of lag, noise, offset and detail add up to the square of the blur,
   and their percents add up to 100. Noise and offset are as [defined above](#reading-the-blur).
 - **The report.** It's made from the night that was read and the options that were given, and nothing
@@ -207,8 +240,10 @@ Only tested, since this is where the proofs stop:
   noise formulas. It hasn't been compared with a real telescope.
 - Reading the file and the options, that `--seed` and `--seconds` take effect, and that a seed repeats.
 - The report's wording, order and cautions. Scripts check the examples above, and variations of them.
+- That the warning about the high air is given when it's due, and that the two about the current setting
+  are given only then.
 - That the layers' heights have no effect with `guide_star`.
-- That `current` leaves the table and the other lines below it alone, and which reason is given when
+- That `current` leaves the table and the listed settings' lines alone, and which reason is given when
   it can't stay.
 - That a run finishes without a panic, on nights at the ends of the ranges and at the largest size.
   The largest with 20 stars is [slow/most_stars.sh](slow/most_stars.sh), which is run by hand.
