@@ -1,22 +1,11 @@
 #!/bin/sh
 # Checks the whole report of the built program, $PROGRAM, on the owner's variations of the example.
 set -eu
-
-example=$(dirname "$0")/../examples/paranal.json
-
-# Takes an exit code and a sed script that changes the example, and reads the expected report.
-check() {
-  code=0
-  sed "$2" "$example" | "$PROGRAM" - > printed || code=$?
-  diff - printed
-  [ "$code" = "$1" ] || { echo "exited with $code and not $1, after: $2"; exit 1; }
-}
-
-no_read_noise='s/"read_noise_e": 0.5/"read_noise_e": 0/'
-speeds='\[100, 250, 500, 1000, 2000\]'
+. "$(dirname "$0")/helpers.sh"
 
 # A faint star loses its faster speeds.
-check 0 "s/12.0/16/; $no_read_noise" <<'REPORT'
+night magnitude=16 read_noise=0
+check 0 night.json <<'REPORT'
 Run the loop at 250 Hz with a gain of 0.2.
 
 That leaves 362 nm rms of the air's 925 nm, for a Strehl ratio of 0.34 at 2200 nm.
@@ -39,7 +28,8 @@ Simulated 2 s with seed 1: r0 is 12.6 cm, and the sensor has 204 lit lenslets.
 REPORT
 
 # The top speed itself is tried, and nothing higher is suggested.
-check 0 "s/12.0/16/; $no_read_noise; s/$speeds/[299, 298, 100, 2000, 299]/" <<'REPORT'
+night magnitude=16 read_noise=0 speeds='299, 298, 100, 2000, 299'
+check 0 night.json <<'REPORT'
 Run the loop at 298 Hz with a gain of 0.15.
 
 That leaves 356 nm rms of the air's 925 nm, for a Strehl ratio of 0.36 at 2200 nm.
@@ -61,7 +51,8 @@ Simulated 2 s with seed 1: r0 is 12.6 cm, and the sensor has 204 lit lenslets.
 REPORT
 
 # A fainter star loses every speed.
-check 1 "s/12.0/18/; $no_read_noise" <<'REPORT'
+night magnitude=18 read_noise=0
+check 1 night.json <<'REPORT'
 No recommendation: the star is too faint for every speed.
 
 With a delay of 2 frames, the loop runs away at a gain of 1, and gains up to 0.8 pass the check.
@@ -73,7 +64,8 @@ Simulated 2 s with seed 1: r0 is 12.6 cm, and the sensor has 204 lit lenslets.
 REPORT
 
 # If no gain passes either, the first line is about the gains.
-check 1 "s/12.0/18/; s/$speeds/&, \"gains\": [0.9]/" <<'REPORT'
+night magnitude=18 gains=0.9
+check 1 night.json <<'REPORT'
 No recommendation: no gain passes the delay stability check.
 
 With a delay of 2 frames, the loop runs away at a gain of 1, and gains up to 0.8 pass the check.
@@ -85,7 +77,8 @@ Simulated 2 s with seed 1: r0 is 12.6 cm, and the sensor has 204 lit lenslets.
 REPORT
 
 # With a least count of 0, it has no top speed.
-check 0 's/12.0/16/; s/"read_noise_e": 0.5/"read_noise_e": 0, "min_photons": 0/' <<'REPORT'
+night magnitude=16 read_noise=0 min_photons=0
+check 0 night.json <<'REPORT'
 Run the loop at 2000 Hz with a gain of 0.03.
 
 That leaves 323 nm rms of the air's 925 nm, for a Strehl ratio of 0.43 at 2200 nm.
@@ -110,7 +103,8 @@ Simulated 2 s with seed 1: r0 is 12.6 cm, and the sensor has 204 lit lenslets.
 REPORT
 
 # The one gain that's left gets both cautions.
-check 0 "s/12.0/13/; s/2, \"speeds_hz\": $speeds/4, \"speeds_hz\": [1000], \"gains\": [0.3, 0.4, 0.5, 0.6]/" <<'REPORT'
+night magnitude=13 delay=4 speeds=1000 gains='0.3, 0.4, 0.5, 0.6'
+check 0 night.json <<'REPORT'
 Run the loop at 1000 Hz with a gain of 0.3.
 
 That leaves 404 nm rms of the air's 925 nm, for a Strehl ratio of 0.26 at 2200 nm.
@@ -132,7 +126,8 @@ Simulated 2 s with seed 1: r0 is 12.6 cm, and the sensor has 204 lit lenslets.
 REPORT
 
 # The one speed that's left gets both cautions.
-check 0 's/"read_noise_e": 0.5/&, "min_photons": 12.5/; '"s/$speeds/[500, 1000, 2000]/" <<'REPORT'
+night min_photons=12.5 speeds='500, 1000, 2000'
+check 0 night.json <<'REPORT'
 Run the loop at 500 Hz with a gain of 0.35.
 
 That leaves 186 nm rms of the air's 925 nm, for a Strehl ratio of 0.75 at 2200 nm.

@@ -1,47 +1,18 @@
 #!/bin/sh
 # Checks the whole report of the built program, $PROGRAM, on the owner's cases with a current setting.
 set -eu
+. "$(dirname "$0")/helpers.sh"
 
-# Writes night.json, given its star or stars, the settings to try, the current one and any travel.
-night() {
-  cat > night.json <<JSON
-{
-  "telescope": { "diameter_m": 8.0, "obstruction_m": 1.1, "science_wavelength_nm": 2200 },
-  "atmosphere": {
-    "seeing_arcsec": 0.8,
-    "outer_scale_m": 25,
-    "layers": [
-      { "weight": 60, "wind_m_s": 8, "toward_deg": 160, "height_m": 100 },
-      { "weight": 25, "wind_m_s": 15, "toward_deg": 120, "height_m": 4000 },
-      { "weight": 15, "wind_m_s": 32, "toward_deg": 85, "height_m": 11000 }
-    ]
-  },
-  $1,
-  "sensor": { "lenslets_across": 16, "throughput": 0.3, "read_noise_e": 0.5 },
-  "mirror": { "actuators_across": 17, "travel_um": ${4:-3.5}, "dead": [{ "row": 4, "column": 11 }] },
-  "loop": { "delay_frames": 2, $2, "current": { $3 } }
-}
-JSON
-}
-
-# Takes an exit code and any options, and reads the expected report.
-check() {
-  expected=$1 code=0
-  shift
-  "$PROGRAM" night.json "$@" > printed 2> message || code=$?
-  diff - printed
-  [ "$code" = "$expected" ] || { echo "exited with $code and not $expected"; cat message; exit 1; }
-}
-
-one_star='"guide_star": { "magnitude": 12.0 }'
-two_stars='"guide_stars": [
+two_stars='
   { "name": "A", "magnitude": 11, "offset_arcsec": 7, "toward_deg": 40 },
-  { "name": "B", "magnitude": 13, "offset_arcsec": 5, "toward_deg": 200 }]'
-nine_settings='"speeds_hz": [250, 500, 1000], "gains": [0.1, 0.2, 0.35]'
+  { "name": "B", "magnitude": 13, "offset_arcsec": 5, "toward_deg": 200 }'
+three_speeds='250, 500, 1000'
+three_gains='0.1, 0.2, 0.35'
 
 # A speed that isn't listed is just within 5% of the best.
-night "$one_star" "$nine_settings" '"speed_hz": 400, "gain": 0.35'
-check 0 <<'REPORT'
+night layers="$usual_layers" speeds="$three_speeds" gains="$three_gains" \
+  current='"speed_hz": 400, "gain": 0.35'
+check 0 night.json <<'REPORT'
 Keep the loop at 400 Hz with a gain of 0.35.
 
 That leaves 191 nm rms of the air's 925 nm, for a Strehl ratio of 0.74 at 2200 nm.
@@ -63,8 +34,9 @@ Simulated 2 s with seed 1: r0 is 12.6 cm, and the sensor has 204 lit lenslets.
 REPORT
 
 # A gain that isn't listed is just beyond 5%.
-night "$one_star" "$nine_settings" '"speed_hz": 1000, "gain": 0.29'
-check 0 <<'REPORT'
+night layers="$usual_layers" speeds="$three_speeds" gains="$three_gains" \
+  current='"speed_hz": 1000, "gain": 0.29'
+check 0 night.json <<'REPORT'
 Run the loop at 1000 Hz with a gain of 0.2.
 
 That leaves 182 nm rms of the air's 925 nm, for a Strehl ratio of 0.76 at 2200 nm.
@@ -87,8 +59,9 @@ Simulated 2 s with seed 1: r0 is 12.6 cm, and the sensor has 204 lit lenslets.
 REPORT
 
 # The current setting beats all that are listed, and the table and the cautions are still theirs.
-night "$one_star" '"speeds_hz": [250, 500], "gains": [0.1, 0.2]' '"speed_hz": 1000, "gain": 0.2'
-check 0 --all --seed 2 --seconds 1 <<'REPORT'
+night layers="$usual_layers" speeds='250, 500' gains='0.1, 0.2' \
+  current='"speed_hz": 1000, "gain": 0.2'
+check 0 night.json --all --seed 2 --seconds 1 <<'REPORT'
 Keep the loop at 1000 Hz with a gain of 0.2.
 
 That leaves 182 nm rms of the air's 947 nm, for a Strehl ratio of 0.76 at 2200 nm.
@@ -112,8 +85,9 @@ Simulated 1 s with seed 2: r0 is 12.6 cm, and the sensor has 204 lit lenslets.
 REPORT
 
 # A star that isn't the best is kept.
-night "$two_stars" "$nine_settings" '"star": "A", "speed_hz": 1000, "gain": 0.3'
-check 0 <<'REPORT'
+night layers="$usual_layers" stars="$two_stars" speeds="$three_speeds" gains="$three_gains" \
+  current='"star": "A", "speed_hz": 1000, "gain": 0.3'
+check 0 night.json <<'REPORT'
 Keep guiding on A, with the loop at 1000 Hz and a gain of 0.3.
 
 That leaves 234 nm rms of the air's 925 nm, for a Strehl ratio of 0.64 at 2200 nm.
@@ -134,8 +108,9 @@ Simulated 2 s with seed 1: r0 is 12.6 cm, and the sensor has 204 lit lenslets.
 REPORT
 
 # The current star would have the best's speed and gain, but is too blurry with them.
-night "$two_stars" "$nine_settings" '"star": "A", "speed_hz": 500, "gain": 0.2'
-check 0 <<'REPORT'
+night layers="$usual_layers" stars="$two_stars" speeds="$three_speeds" gains="$three_gains" \
+  current='"star": "A", "speed_hz": 500, "gain": 0.2'
+check 0 night.json <<'REPORT'
 Guide on B, and run the loop at 500 Hz with a gain of 0.2.
 
 That leaves 228 nm rms of the air's 925 nm, for a Strehl ratio of 0.65 at 2200 nm.
@@ -157,9 +132,9 @@ Simulated 2 s with seed 1: r0 is 12.6 cm, and the sensor has 204 lit lenslets.
 REPORT
 
 # No listed speed has the photons, and the current one beats a flat mirror.
-night '"guide_star": { "magnitude": 16 }' '"speeds_hz": [500, 1000], "gains": [0.1, 0.2]' \
-  '"speed_hz": 100, "gain": 0.3'
-check 0 <<'REPORT'
+night layers="$usual_layers" magnitude=16 speeds='500, 1000' gains='0.1, 0.2' \
+  current='"speed_hz": 100, "gain": 0.3'
+check 0 night.json <<'REPORT'
 Keep the loop at 100 Hz with a gain of 0.3.
 
 That leaves 537 nm rms of the air's 925 nm, for a Strehl ratio of 0.09 at 2200 nm.
@@ -175,8 +150,8 @@ Simulated 2 s with seed 1: r0 is 12.6 cm, and the sensor has 204 lit lenslets.
 REPORT
 
 # Nothing beats a flat mirror if the mirror can't move.
-night "$one_star" '"speeds_hz": [500], "gains": [0.2]' '"speed_hz": 1000, "gain": 0.3' 0
-check 1 <<'REPORT'
+night layers="$usual_layers" travel=0 speeds=500 gains=0.2 current='"speed_hz": 1000, "gain": 0.3'
+check 1 night.json <<'REPORT'
 No recommendation: no setting does better than a flat mirror, which leaves 925 nm rms.
 
 The best gain at each speed (photons for each lenslet and frame, blur in nm rms):
@@ -191,6 +166,7 @@ Simulated 2 s with seed 1: r0 is 12.6 cm, and the sensor has 204 lit lenslets.
 REPORT
 
 # The current star's name is in the wrong case.
-night "$two_stars" "$nine_settings" '"star": "b", "speed_hz": 500, "gain": 0.2'
-check 2 < /dev/null
+night layers="$usual_layers" stars="$two_stars" speeds="$three_speeds" gains="$three_gains" \
+  current='"star": "b", "speed_hz": 500, "gain": 0.2'
+check 2 night.json < /dev/null
 grep -q current message

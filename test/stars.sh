@@ -2,44 +2,17 @@
 # Checks the whole report of the built program, $PROGRAM, on the owner's cases with guide_stars. The
 # first of those is README.md's example, which readme.sh checks.
 set -eu
+. "$(dirname "$0")/helpers.sh"
 
-# Writes night.json, given its layers, its stars, the loop's settings and any more of the sensor's.
-night() {
-  cat > night.json <<JSON
-{
-  "telescope": { "diameter_m": 8.0, "obstruction_m": 1.1, "science_wavelength_nm": 2200 },
-  "atmosphere": { "seeing_arcsec": 0.8, "outer_scale_m": 25, "layers": [$1] },
-  "guide_stars": [$2],
-  "sensor": { "lenslets_across": 16, "throughput": 0.3, "read_noise_e": 0.5${4:+, $4} },
-  "mirror": { "actuators_across": 17, "travel_um": 3.5, "dead": [{ "row": 4, "column": 11 }] },
-  "loop": { "delay_frames": 2, $3 }
-}
-JSON
-}
-
-# Takes an exit code and any options, and reads the expected report.
-check() {
-  expected=$1 code=0
-  shift
-  "$PROGRAM" night.json "$@" > printed 2> message || code=$?
-  diff - printed
-  [ "$code" = "$expected" ] || { echo "exited with $code and not $expected"; cat message; exit 1; }
-}
-
-three_layers='
-  { "weight": 60, "wind_m_s": 8, "toward_deg": 160, "height_m": 100 },
-  { "weight": 25, "wind_m_s": 15, "toward_deg": 120, "height_m": 4000 },
-  { "weight": 15, "wind_m_s": 32, "toward_deg": 85, "height_m": 11000 }'
 jet_stream='{ "weight": 1, "wind_m_s": 30, "toward_deg": 90, "height_m": 10000 }'
 
 # Of four stars that are equally bright, the upwind one wins.
-night "$jet_stream" '
+night layers="$jet_stream" speeds=500 gains=0.4 stars='
   { "name": "downwind", "magnitude": 10, "offset_arcsec": 2, "toward_deg": 90 },
   { "name": "across", "magnitude": 10, "offset_arcsec": 2, "toward_deg": 0 },
   { "name": "on target", "magnitude": 10, "offset_arcsec": 0, "toward_deg": 0 },
-  { "name": "upwind", "magnitude": 10, "offset_arcsec": 2, "toward_deg": -90 }' \
-  '"speeds_hz": [500], "gains": [0.4]'
-check 0 <<'REPORT'
+  { "name": "upwind", "magnitude": 10, "offset_arcsec": 2, "toward_deg": -90 }'
+check 0 night.json <<'REPORT'
 Guide on upwind, and run the loop at 500 Hz with a gain of 0.4.
 
 That leaves 157 nm rms of the air's 1040 nm, for a Strehl ratio of 0.82 at 2200 nm.
@@ -62,11 +35,10 @@ Simulated 2 s with seed 1: r0 is 12.6 cm, and the sensor has 204 lit lenslets.
 REPORT
 
 # With --all, the table goes star by star.
-night "$three_layers" '
+night layers="$usual_layers" min_photons=7.5 speeds='1000, 100, 250' gains='0.5, 0.3' stars='
   { "name": "HD 1234", "magnitude": 8, "offset_arcsec": 40, "toward_deg": 150 },
-  { "name": "near", "magnitude": 14, "offset_arcsec": 5, "toward_deg": 20 }' \
-  '"speeds_hz": [1000, 100, 250], "gains": [0.5, 0.3]' '"min_photons": 7.5'
-check 0 --all --seed 7 <<'REPORT'
+  { "name": "near", "magnitude": 14, "offset_arcsec": 5, "toward_deg": 20 }'
+check 0 night.json --all --seed 7 <<'REPORT'
 Guide on near, and run the loop at 250 Hz with a gain of 0.3.
 
 That leaves 319 nm rms of the air's 1046 nm, for a Strehl ratio of 0.44 at 2200 nm.
@@ -98,15 +70,14 @@ Simulated 2 s with seed 7: r0 is 12.6 cm, and the sensor has 204 lit lenslets.
 REPORT
 
 # With all the air at the ground, an offset costs nothing, and a tie goes to the first star.
-night '
+night speeds='500, 1000' gains='0.1, 0.2, 0.35' layers='
   { "weight": 60, "wind_m_s": 8, "toward_deg": 160, "height_m": 0 },
   { "weight": 25, "wind_m_s": 15, "toward_deg": 120, "height_m": 0 },
-  { "weight": 15, "wind_m_s": 32, "toward_deg": 85, "height_m": 0 }' '
+  { "weight": 15, "wind_m_s": 32, "toward_deg": 85, "height_m": 0 }' stars='
   { "name": "Z", "magnitude": 12, "offset_arcsec": 60, "toward_deg": 10 },
   { "name": "faint", "magnitude": 13, "offset_arcsec": 0, "toward_deg": 0 },
-  { "name": "A", "magnitude": 12, "offset_arcsec": 0, "toward_deg": 0 }' \
-  '"speeds_hz": [500, 1000], "gains": [0.1, 0.2, 0.35]'
-check 0 <<'REPORT'
+  { "name": "A", "magnitude": 12, "offset_arcsec": 0, "toward_deg": 0 }'
+check 0 night.json <<'REPORT'
 Guide on Z, and run the loop at 1000 Hz with a gain of 0.2.
 
 That leaves 182 nm rms of the air's 925 nm, for a Strehl ratio of 0.76 at 2200 nm.
@@ -129,11 +100,10 @@ Simulated 2 s with seed 1: r0 is 12.6 cm, and the sensor has 204 lit lenslets.
 REPORT
 
 # Every star loses every speed.
-night "$three_layers" '
+night layers="$usual_layers" stars='
   { "name": "P", "magnitude": 18, "offset_arcsec": 5, "toward_deg": 0 },
-  { "name": "Q", "magnitude": 17.5, "offset_arcsec": 10, "toward_deg": 180 }' \
-  '"speeds_hz": [100, 250, 500, 1000, 2000]'
-check 1 <<'REPORT'
+  { "name": "Q", "magnitude": 17.5, "offset_arcsec": 10, "toward_deg": 180 }'
+check 1 night.json <<'REPORT'
 No recommendation: every star is too faint for every speed.
 
 With a delay of 2 frames, the loop runs away at a gain of 1, and gains up to 0.8 pass the check.
@@ -146,10 +116,9 @@ Simulated 2 s with seed 1: r0 is 12.6 cm, and the sensor has 204 lit lenslets.
 REPORT
 
 # A star at the largest offset does worse than a flat mirror.
-night "$jet_stream" '
-  { "name": "far", "magnitude": 10, "offset_arcsec": 600, "toward_deg": 0 }' \
-  '"speeds_hz": [100, 500], "gains": [0.8]'
-check 1 <<'REPORT'
+night layers="$jet_stream" speeds='100, 500' gains=0.8 stars='
+  { "name": "far", "magnitude": 10, "offset_arcsec": 600, "toward_deg": 0 }'
+check 1 night.json <<'REPORT'
 No recommendation: no setting does better than a flat mirror, which leaves 1040 nm rms.
 
 The best setting for each star (photons for each lenslet and frame, blur in nm rms):
@@ -163,22 +132,20 @@ Simulated 2 s with seed 1: r0 is 12.6 cm, and the sensor has 204 lit lenslets.
 REPORT
 
 # A layer has no height.
-night '
+night layers='
   { "weight": 60, "wind_m_s": 8, "toward_deg": 160, "height_m": 100 },
   { "weight": 25, "wind_m_s": 15, "toward_deg": 120 },
-  { "weight": 15, "wind_m_s": 32, "toward_deg": 85, "height_m": 11000 }' '
+  { "weight": 15, "wind_m_s": 32, "toward_deg": 85, "height_m": 11000 }' stars='
   { "name": "A", "magnitude": 9, "offset_arcsec": 35, "toward_deg": 40 },
   { "name": "B", "magnitude": 12, "offset_arcsec": 14, "toward_deg": 200 },
   { "name": "C", "magnitude": 15, "offset_arcsec": 4, "toward_deg": 300 },
-  { "name": "D", "magnitude": 18, "offset_arcsec": 2, "toward_deg": 90 }' \
-  '"speeds_hz": [100, 250, 500, 1000, 2000]'
-check 2 < /dev/null
+  { "name": "D", "magnitude": 18, "offset_arcsec": 2, "toward_deg": 90 }'
+check 2 night.json < /dev/null
 grep -q height_m message
 
 # Two stars have one name.
-night "$three_layers" '
+night layers="$usual_layers" stars='
   { "name": "A", "magnitude": 9, "offset_arcsec": 35, "toward_deg": 40 },
-  { "name": "A", "magnitude": 12, "offset_arcsec": 14, "toward_deg": 200 }' \
-  '"speeds_hz": [100, 250, 500, 1000, 2000]'
-check 2 < /dev/null
+  { "name": "A", "magnitude": 12, "offset_arcsec": 14, "toward_deg": 200 }'
+check 2 night.json < /dev/null
 grep -q name message

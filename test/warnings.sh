@@ -2,51 +2,20 @@
 # Checks the whole report of the built program, $PROGRAM, on the owner's cases of numbers that can't
 # be trusted.
 set -eu
-
-# Writes night.json, given its layers, its star or stars, the loop's settings and any read noise.
-night() {
-  cat > night.json <<JSON
-{
-  "telescope": { "diameter_m": 8.0, "obstruction_m": 1.1, "science_wavelength_nm": 2200 },
-  "atmosphere": { "seeing_arcsec": 0.8, "outer_scale_m": 25, "layers": [$1] },
-  $2,
-  "sensor": { "lenslets_across": 16, "throughput": 0.3, "read_noise_e": ${4:-0.5} },
-  "mirror": { "actuators_across": 17, "travel_um": 3.5, "dead": [{ "row": 4, "column": 11 }] },
-  "loop": { "delay_frames": 2, $3 }
-}
-JSON
-}
-
-# Prints three layers, given their winds from the ground up.
-layers() {
-  cat <<JSON
-{ "weight": 60, "wind_m_s": $1, "toward_deg": 160, "height_m": 100 },
-{ "weight": 25, "wind_m_s": $2, "toward_deg": 120, "height_m": 4000 },
-{ "weight": 15, "wind_m_s": $3, "toward_deg": 85, "height_m": 11000 }
-JSON
-}
+. "$(dirname "$0")/helpers.sh"
 
 # Prints two stars, given the second one's magnitude.
 two_stars() {
   cat <<JSON
-"guide_stars": [
-  { "name": "A", "magnitude": 10, "offset_arcsec": 20, "toward_deg": 0 },
-  { "name": "B", "magnitude": $1, "offset_arcsec": 25, "toward_deg": 90 }]
+{ "name": "A", "magnitude": 10, "offset_arcsec": 20, "toward_deg": 0 },
+{ "name": "B", "magnitude": $1, "offset_arcsec": 25, "toward_deg": 90 }
 JSON
 }
 
-# Takes any options, and reads the expected report. The exit code has to be 0.
-check() {
-  "$PROGRAM" night.json "$@" > printed
-  diff - printed
-}
-
-two_gains='"speeds_hz": [500], "gains": [0.1, 0.3]'
-
 # In light wind, a short run prefers the star that's really blurrier.
-night "$(layers 2 2 2)" "$(two_stars 10)" \
-  "$two_gains"', "current": { "star": "A", "speed_hz": 500, "gain": 0.3 }'
-check <<'REPORT'
+night layers="$(layers_with_winds 2 2 2)" stars="$(two_stars 10)" speeds=500 gains='0.1, 0.3' \
+  current='"star": "A", "speed_hz": 500, "gain": 0.3'
+check 0 night.json <<'REPORT'
 Guide on B, and run the loop at 500 Hz with a gain of 0.3.
 
 That leaves 372 nm rms of the air's 1343 nm, for a Strehl ratio of 0.32 at 2200 nm.
@@ -70,7 +39,7 @@ Simulated 2 s with seed 1: r0 is 12.6 cm, and the sensor has 204 lit lenslets.
 REPORT
 
 # A run of the length that it names has no warning, and keeps the sharper star.
-check --seconds 15 <<'REPORT'
+check 0 night.json --seconds 15 <<'REPORT'
 Keep guiding on A, with the loop at 500 Hz and a gain of 0.3.
 
 That leaves 369 nm rms of the air's 986 nm, for a Strehl ratio of 0.33 at 2200 nm.
@@ -92,8 +61,8 @@ Simulated 15 s with seed 1: r0 is 12.6 cm, and the sensor has 204 lit lenslets.
 REPORT
 
 # A strong wind at the ground counts for little.
-night "$(layers 20 2 2)" "$(two_stars 10)" "$two_gains"
-check --all <<'REPORT'
+night layers="$(layers_with_winds 20 2 2)" stars="$(two_stars 10)" speeds=500 gains='0.1, 0.3'
+check 0 night.json --all <<'REPORT'
 Guide on B, and run the loop at 500 Hz with a gain of 0.3.
 
 That leaves 380 nm rms of the air's 957 nm, for a Strehl ratio of 0.31 at 2200 nm.
@@ -118,9 +87,9 @@ Simulated 2 s with seed 1: r0 is 12.6 cm, and the sensor has 204 lit lenslets.
 REPORT
 
 # No run is long enough for still air, and a setting that's kept hasn't settled either.
-night "$(layers 0 0 0)" "$(two_stars 10)" \
-  "$two_gains"', "current": { "star": "A", "speed_hz": 100, "gain": 0.05 }'
-check <<'REPORT'
+night layers="$(layers_with_winds 0 0 0)" stars="$(two_stars 10)" speeds=500 gains='0.1, 0.3' \
+  current='"star": "A", "speed_hz": 100, "gain": 0.05'
+check 0 night.json <<'REPORT'
 Keep guiding on A, with the loop at 100 Hz and a gain of 0.05.
 
 That leaves 409 nm rms of the air's 1194 nm, for a Strehl ratio of 0.26 at 2200 nm.
@@ -144,9 +113,9 @@ Simulated 2 s with seed 1: r0 is 12.6 cm, and the sensor has 204 lit lenslets.
 REPORT
 
 # A slow current setting is given up, though a longer run would keep it.
-night "$(layers 0.2 0.2 0.2)" '"guide_star": { "magnitude": 15 }' \
-  '"speeds_hz": [250, 500], "gains": [0.1, 0.2, 0.4], "current": { "speed_hz": 100, "gain": 0.015 }'
-check <<'REPORT'
+night layers="$(layers_with_winds 0.2 0.2 0.2)" magnitude=15 \
+  speeds='250, 500' gains='0.1, 0.2, 0.4' current='"speed_hz": 100, "gain": 0.015'
+check 0 night.json <<'REPORT'
 Run the loop at 250 Hz with a gain of 0.1.
 
 That leaves 228 nm rms of the air's 1175 nm, for a Strehl ratio of 0.65 at 2200 nm.
@@ -170,9 +139,8 @@ Simulated 2 s with seed 1: r0 is 12.6 cm, and the sensor has 204 lit lenslets.
 REPORT
 
 # A slow current setting is kept, though over a longer run it's worse than a flat mirror.
-night "$(layers 8 15 32)" '"guide_star": { "magnitude": 19 }' \
-  '"speeds_hz": [100, 250, 500, 1000, 2000], "current": { "speed_hz": 10, "gain": 0.05 }'
-check <<'REPORT'
+night layers="$usual_layers" magnitude=19 current='"speed_hz": 10, "gain": 0.05'
+check 0 night.json <<'REPORT'
 Keep the loop at 10 Hz with a gain of 0.05.
 
 That leaves 904 nm rms of the air's 925 nm, for a Strehl ratio of 0.00 at 2200 nm.
@@ -190,9 +158,9 @@ Simulated 2 s with seed 1: r0 is 12.6 cm, and the sensor has 204 lit lenslets.
 REPORT
 
 # A current setting with 0.02 photons a frame looks sharper than the advice.
-night "$(layers 8 15 32)" '"guide_star": { "magnitude": 18 }' \
-  '"speeds_hz": [20, 40], "current": { "speed_hz": 2000, "gain": 0.01 }' 0
-check <<'REPORT'
+night layers="$usual_layers" magnitude=18 read_noise=0 speeds='20, 40' \
+  current='"speed_hz": 2000, "gain": 0.01'
+check 0 night.json <<'REPORT'
 Run the loop at 40 Hz with a gain of 0.3.
 
 That leaves 727 nm rms of the air's 925 nm, for a Strehl ratio of 0.01 at 2200 nm.
@@ -217,9 +185,9 @@ Simulated 2 s with seed 1: r0 is 12.6 cm, and the sensor has 204 lit lenslets.
 REPORT
 
 # The current star lacks photons and is too blurry anyway. It has no row, so no order is in doubt.
-night "$(layers 2 2 2)" "$(two_stars 17)" \
-  "$two_gains"', "current": { "star": "B", "speed_hz": 500, "gain": 0.01 }'
-check <<'REPORT'
+night layers="$(layers_with_winds 2 2 2)" stars="$(two_stars 17)" speeds=500 gains='0.1, 0.3' \
+  current='"star": "B", "speed_hz": 500, "gain": 0.01'
+check 0 night.json <<'REPORT'
 Guide on A, and run the loop at 500 Hz with a gain of 0.3.
 
 That leaves 425 nm rms of the air's 1343 nm, for a Strehl ratio of 0.23 at 2200 nm.
