@@ -170,3 +170,28 @@ night layers="$usual_layers" stars="$two_stars" speeds="$three_speeds" gains="$t
   current='"star": "b", "speed_hz": 500, "gain": 0.2'
 check 2 night.json < /dev/null
 grep -q current message
+
+# A list of one star is reported as a list, even if its name is the report's word for a guide_star.
+night layers="$usual_layers" speeds='500, 1000' gains='0.2, 0.35' \
+  stars='{ "name": "this star", "magnitude": 12, "offset_arcsec": 0, "toward_deg": 0 }' \
+  current='"star": "this star", "speed_hz": 500, "gain": 0.35'
+check 0 night.json <<'REPORT'
+Keep guiding on this star, with the loop at 500 Hz and a gain of 0.35.
+
+That leaves 186 nm rms of the air's 925 nm, for a Strehl ratio of 0.75 at 2200 nm.
+  lag             84 nm  20%  ##########
+  noise           89 nm  23%  ############
+  star offset      0 nm   0%
+  mirror detail  140 nm  57%  #############################
+
+The best setting for each star (photons for each lenslet and frame, blur in nm rms):
+star         Hz  photons  gain  blur  lag  noise  offset  detail  Strehl
+this star  1000     11.9   0.2   182   71     93       0     140    0.76  <- best
+
+With a delay of 2 frames, the loop runs away at a gain of 1, and gains up to 0.8 pass the check.
+Dead actuators or limited travel raise the mirror's detail from 137 to 140 nm.
+The best speed is the highest that was tried, so a higher one may do better.
+The best gain is the lowest that was tried, so a lower one may do better.
+
+Simulated 2 s with seed 1: r0 is 12.6 cm, and the sensor has 204 lit lenslets.
+REPORT

@@ -209,3 +209,112 @@ The best gain is the highest that was tried, so a higher one may do better.
 
 Simulated 2 s with seed 1: r0 is 12.6 cm, and the sensor has 204 lit lenslets.
 REPORT
+
+# There's no warning for high air that moves exactly 30 m, or for a current gain that's unstable.
+night speeds='250, 500' gains='0.5, 0.8' layers='
+  { "weight": 0.6, "wind_m_s": 15, "toward_deg": 160, "height_m": 100 },
+  { "weight": 0.3, "wind_m_s": 15, "toward_deg": 120, "height_m": 4000 },
+  { "weight": 0.1, "wind_m_s": 15, "toward_deg": 85, "height_m": 11000 }' stars='
+  { "name": "A", "magnitude": 8, "offset_arcsec": 2, "toward_deg": 40 },
+  { "name": "B", "magnitude": 9, "offset_arcsec": 10, "toward_deg": 200 }' \
+  current='"star": "A", "speed_hz": 500, "gain": 0.801'
+check 0 night.json <<'REPORT'
+Guide on A, and run the loop at 500 Hz with a gain of 0.8.
+
+That leaves 162 nm rms of the air's 982 nm, for a Strehl ratio of 0.81 at 2200 nm.
+  lag             45 nm   8%  ####
+  noise           36 nm   5%  ###
+  star offset     50 nm   9%  #####
+  mirror detail  143 nm  78%  #######################################
+
+The best setting for each star (photons for each lenslet and frame, blur in nm rms):
+star   Hz  photons  gain  blur  lag  noise  offset  detail  Strehl
+A     500    946.4   0.8   162   45     36      50     143    0.81  <- best
+B     500    376.8   0.5   237   63     28     176     143    0.63
+
+The loop can't stay as it is, since its gain fails the delay stability check.
+The current setting leaves 162 nm rms.
+With a delay of 2 frames, the loop runs away at a gain of 1, and gains up to 0.8 pass the check.
+Dead actuators or limited travel raise the mirror's detail from 137 to 143 nm.
+The best speed is the highest that was tried, so a higher one may do better.
+
+Simulated 2 s with seed 1: r0 is 12.6 cm, and the sensor has 204 lit lenslets.
+REPORT
+
+# A current setting that's too slow to beat a flat mirror gets both the reason and the warning.
+night speeds=10 gains=0.05 current='"speed_hz": 1, "gain": 0.01'
+check 0 night.json <<'REPORT'
+Run the loop at 10 Hz with a gain of 0.05.
+
+That leaves 893 nm rms of the air's 925 nm, for a Strehl ratio of 0.00 at 2200 nm.
+  lag            882 nm  98%  #################################################
+  noise            3 nm   0%
+  mirror detail  140 nm   2%  #
+
+The best gain at each speed (photons for each lenslet and frame, blur in nm rms):
+Hz  photons  gain  blur  lag  noise  detail  Strehl
+10   1188.7  0.05   893  882      3     140    0.00  <- best
+
+The loop can't stay as it is, since it does no better than a flat mirror.
+The current setting leaves 925 nm rms.
+The run is too short for the current setting to settle, so its blur may be wrong. Raise --seconds.
+With a delay of 2 frames, the loop runs away at a gain of 1, and gains up to 0.8 pass the check.
+Dead actuators or limited travel raise the mirror's detail from 137 to 140 nm.
+The run is too short for so slow a loop to settle, which adds lag. Raise --seconds.
+
+Simulated 2 s with seed 1: r0 is 12.6 cm, and the sensor has 204 lit lenslets.
+REPORT
+
+# Neither the setting that's kept nor the best has settled, and each has its own line.
+night magnitude=15 speeds='100, 250' gains='0.03, 0.2' layers='
+  { "weight": 60, "wind_m_s": 0.2, "toward_deg": 160 },
+  { "weight": 25, "wind_m_s": 0.2, "toward_deg": 120 },
+  { "weight": 15, "wind_m_s": 0.2, "toward_deg": 85 }' \
+  current='"speed_hz": 100, "gain": 0.04'
+check 0 night.json <<'REPORT'
+Keep the loop at 100 Hz with a gain of 0.04.
+
+That leaves 161 nm rms of the air's 1175 nm, for a Strehl ratio of 0.81 at 2200 nm.
+  lag             60 nm  14%  #######
+  noise           51 nm  10%  #####
+  mirror detail  140 nm  76%  ######################################
+
+The best gain at each speed (photons for each lenslet and frame, blur in nm rms):
+ Hz  photons  gain  blur  lag  noise  detail  Strehl
+100      7.5  0.03   178  101     44     140    0.77
+250      3.0  0.03   169   21     92     140    0.79  <- best
+
+The run is too short for the current setting to settle, so its blur may be wrong. Raise --seconds.
+With a delay of 2 frames, the loop runs away at a gain of 1, and gains up to 0.8 pass the check.
+Dead actuators or limited travel raise the mirror's detail from 135 to 140 nm.
+The best speed is the highest that was tried, so a higher one may do better.
+The best gain is the lowest that was tried, so a lower one may do better.
+The run is too short for so slow a loop to settle, which adds lag. Raise --seconds.
+
+Simulated 2 s with seed 1: r0 is 12.6 cm, and the sensor has 204 lit lenslets.
+REPORT
+
+# The warnings about settling and the high air come even if nothing is recommended.
+night delay=10 speeds=5 gains=0.1 layers='
+  { "weight": 0.6, "wind_m_s": 0.3, "toward_deg": 160, "height_m": 100 },
+  { "weight": 0.3, "wind_m_s": 0.3, "toward_deg": 120, "height_m": 4000 },
+  { "weight": 0.1, "wind_m_s": 0.3, "toward_deg": 85, "height_m": 11000 }' stars='
+  { "name": "A", "magnitude": 10, "offset_arcsec": 5, "toward_deg": 0 },
+  { "name": "dim", "magnitude": 23, "offset_arcsec": 1, "toward_deg": 0 },
+  { "name": "B", "magnitude": 11, "offset_arcsec": 8, "toward_deg": 90 }'
+check 1 night.json <<'REPORT'
+No recommendation: no setting does better than a flat mirror, which leaves 1247 nm rms.
+
+The best setting for each star (photons for each lenslet and frame, blur in nm rms):
+star  Hz  photons  gain  blur   lag  noise  offset  detail  Strehl
+A      5  15000.0   0.1  1247  1240      0       0     139    0.00
+B      5   5971.6   0.1  1247  1240      0       0     139    0.00
+
+With a delay of 10 frames, the loop runs away at a gain of 0.165, and gains up to 0.132 pass the check.
+The sensor's least photon count is 1, which dim gives up to 0 Hz. Faster speeds weren't tried: 5.
+Dead actuators or limited travel raise the mirror's detail from 136 to 139 nm.
+The run is too short for so slow a loop to settle, which adds lag. Raise --seconds.
+The high air moves too little in this run, so the stars' order may be luck. Raise --seconds to 100.
+
+Simulated 2 s with seed 1: r0 is 12.6 cm, and the sensor has 204 lit lenslets.
+REPORT
