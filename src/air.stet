@@ -8,14 +8,14 @@ import random
 import ./night { Atmosphere, Bearing, Layer, Offset }
 import ./pupil { Grid }
 
-// At (x, y) and time t, this adds height * cos(kx * x + ky * y + phase - rate * t).
+// At (x, y) and time t, this adds amplitude * cos(kx * x + ky * y + phase - rate * t).
 pub data Wave {
-  height: F64,
+  amplitude: F64,
   kx: F64,
   ky: F64,
   phase: F64,
   rate: F64,
-  distance_m: F64 = 0.0,  // to its layer, along the line of sight
+  layer_height_m: F64 = 0.0,  // along the line of sight
 }
 
 pub const radians_per_arcsec = pi / 648_000.0
@@ -55,7 +55,7 @@ fn components(length: F64, toward_deg: Bearing) -> (F64, F64) {
 fn layer_waves(atmosphere: Atmosphere, layer: Layer, edit rng: random.Rng) -> List<Wave> {
   share = layer.weight / atmosphere.layers.sum(each => each.weight)
   (wind_x, wind_y) = components(layer.wind_m_s, layer.toward_deg)
-  distance_m = layer.height_m else 0.0  // It's only left out if the star is on the target.
+  layer_height_m = layer.height_m else 0.0  // It's only left out if the star is on the target.
   first_direction = tau * rng.float()
   List.filled_by(band_count, band => {
     variance = variance_above(atmosphere, band_frequency(F64(band)))
@@ -63,12 +63,13 @@ fn layer_waves(atmosphere: Atmosphere, layer: Layer, edit rng: random.Rng) -> Li
     wavenumber = tau * band_frequency(F64(band) + rng.float())
     direction = first_direction + golden_turn * F64(band)
     (kx, ky) = (wavenumber * direction.cos(), wavenumber * direction.sin())
-    height = (2.0 * share * variance).sqrt()
-    Wave { height, kx, ky, phase: tau * rng.float(), rate: kx * wind_x + ky * wind_y, distance_m }
+    amplitude = (2.0 * share * variance).sqrt()
+    rate = kx * wind_x + ky * wind_y
+    Wave { amplitude, kx, ky, phase: tau * rng.float(), rate, layer_height_m }
   })
 }
 
-// Returns the waves of all the layers, with their heights in nanometers.
+// Returns the waves of all the layers, with their amplitudes in nanometers.
 pub fn turbulence(atmosphere: Atmosphere, edit rng: random.Rng) -> List<Wave> {
   var waves = List<Wave>()
   for layer in atmosphere.layers { waves.append(layer_waves(atmosphere, layer, edit rng)) }
@@ -76,12 +77,12 @@ pub fn turbulence(atmosphere: Atmosphere, edit rng: random.Rng) -> List<Wave> {
 }
 
 // Returns the air that a star's light crosses, given the waves that the target's does. Each layer
-// is met at a place that's displaced toward the star, by its distance times the star's offset.
+// is met at a place that's displaced toward the star, by its height times the star's offset.
 pub fn toward_star(waves: [Wave], offset_arcsec: Offset, toward_deg: Bearing) -> List<Wave> {
   if offset_arcsec == 0.0 { return copy waves }
   (x, y) = components(offset_arcsec * radians_per_arcsec, toward_deg)
   waves.map(wave => {
-    Wave { ..wave, phase: wave.phase + wave.distance_m * (wave.kx * x + wave.ky * y) }
+    Wave { ..wave, phase: wave.phase + wave.layer_height_m * (wave.kx * x + wave.ky * y) }
   })
 }
 
@@ -114,7 +115,7 @@ pub simd fn Field.at(self, seconds: F64) -> List<F64> {
   for cells in @grid.cells.chunks_by(cell => cell.row) {
     by_row = @by_row[cells[0].row]
     for i, wave in @waves {
-      (cos, sin) = (wave.height * by_time[i], wave.height * by_time[count + i])
+      (cos, sin) = (wave.amplitude * by_time[i], wave.amplitude * by_time[count + i])
       weights[i] = cos * by_row[i] - sin * by_row[count + i]
       weights[count + i] = -(sin * by_row[i] + cos * by_row[count + i])
     }

@@ -51,8 +51,8 @@ test "an upwind star sees the air before the target does" {
 test "layers share the turbulence by their weights" {
   layers = [3.0, 0.0, 1.0].map(weight => Layer { weight, wind_m_s: 5.0, toward_deg: 0.0 })
   waves = seeded(Atmosphere { seeing_arcsec: 1.0, layers }, 1)
-  whole = seeded(blowing(0.0), 1).sum(wave => wave.height.powi(2))
-  shares = waves.chunks(band_count).map(layer => layer.sum(wave => wave.height.powi(2)) / whole)
+  whole = seeded(blowing(0.0), 1).sum(wave => wave.amplitude.powi(2))
+  shares = waves.chunks(band_count).map(layer => layer.sum(wave => wave.amplitude.powi(2)) / whole)
   expect shares[0].is_near(0.75, 1e-9) and shares[1] == 0.0 and shares[2].is_near(0.25, 1e-9)
 }
 
@@ -62,7 +62,7 @@ test "two points differ as Kolmogorov's law says, in any direction" {
   distance = each(0.05, 0.5)
   angle = each(0.0, 1.0, 2.0)
   (dx, dy) = (distance * angle.cos(), distance * angle.sin())
-  square_nm = waves.sum(w => w.height.powi(2) * (1.0 - (w.kx * dx + w.ky * dy).cos()))
+  square_nm = waves.sum(w => w.amplitude.powi(2) * (1.0 - (w.kx * dx + w.ky * dy).cos()))
 
   // The second factor is the first term of the correction for the outer scale.
   law = 6.88 * (distance / 0.101).pow(5.0 / 3.0) * (1.0 - 1.485 * (distance / 1000.0).cbrt())
@@ -72,7 +72,7 @@ test "two points differ as Kolmogorov's law says, in any direction" {
 test "the outer scale limits the air's whole variance, as von Kármán's law says" {
   outer_scale_m = each(2.0, 25.0)
   waves = seeded(Atmosphere { ..blowing(0.0), outer_scale_m }, 1)
-  square_radians = waves.sum(wave => wave.height.powi(2) / 2.0) * (tau / 500.0).powi(2)
+  square_radians = waves.sum(wave => wave.amplitude.powi(2) / 2.0) * (tau / 500.0).powi(2)
   expect (square_radians / (0.0863 * (outer_scale_m / 0.101).pow(5.0 / 3.0))).is_near(1.0, 0.01)
 }
 

@@ -41,7 +41,7 @@ pub fn with_stars(take stars: List<Star>) -> Night {
 
 // Adds up the waves at one place and time, in the obvious way.
 pub fn height_at(waves: [Wave], x: F64, y: F64, seconds: F64) -> F64 {
-  waves.sum(w => w.height * (w.kx * x + w.ky * y + w.phase - w.rate * seconds).cos())
+  waves.sum(w => w.amplitude * (w.kx * x + w.ky * y + w.phase - w.rate * seconds).cos())
 }
 
 // Returns a wavefront's slopes, by averaging along the opposite edges of each lenslet.

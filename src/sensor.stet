@@ -102,7 +102,8 @@ fn smoothing(radians: F64) -> F64 {
 // A wave's slope, averaged over a lenslet and an exposure, is a weaker wave a quarter turn ahead.
 fn slope_wave(wave: Wave, wavenumber: F64, side: F64, exposure_s: F64) -> Wave {
   kept = smoothing(wave.kx * side) * smoothing(wave.ky * side) * smoothing(wave.rate * exposure_s)
-  Wave { ..wave, height: wave.height * wavenumber * side * kept, phase: wave.phase + pi / 2.0 }
+  amplitude = wave.amplitude * wavenumber * side * kept
+  Wave { ..wave, amplitude, phase: wave.phase + pi / 2.0 }
 }
 
 pub fn Sensor.view(self, waves: [Wave], exposure_s: F64) -> View {

@@ -4,8 +4,8 @@ import ./samples { height_at, plain_slopes, small_night }
 test "slopes are averaged over each lenslet and over the exposure" {
   sensor = Sensor.new(small_night())
   waves = [
-    Wave { height: 100.0, kx: 3.0, ky: -1.0, phase: 0.3, rate: 150.0 },
-    Wave { height: 40.0, kx: 0.0, ky: 9.0, phase: 2.0, rate: 0.0 },
+    Wave { amplitude: 100.0, kx: 3.0, ky: -1.0, phase: 0.3, rate: 150.0 },
+    Wave { amplitude: 40.0, kx: 0.0, ky: 9.0, phase: 2.0, rate: 0.0 },
   ]
   moments = List.filled_by(50, i => 0.1 + (F64(i) - 24.5) / 50.0 * 0.01)
   plain =

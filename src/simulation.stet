@@ -185,7 +185,13 @@ type Triplets {
 }
 
 // Returns a snapshot's blur without noise and with it, with the triplets' mirrors in these shapes.
-fn Rig.judge(self, snapshot: Snapshot, quiet: [F64], plus: [F64], minus: [F64]) -> (F64, F64) {
+fn Rig.quiet_and_noisy_blur(
+  self,
+  snapshot: Snapshot,
+  quiet: [F64],
+  plus: [F64],
+  minus: [F64],
+) -> (F64, F64) {
   noisy = (@blur_left(snapshot, plus) + @blur_left(snapshot, minus)) / 2.0
   (@blur_left(snapshot, quiet), noisy)
 }
@@ -210,8 +216,9 @@ fn Triplets.run_frame(edit self, rig: Rig, star: Star, speed: Speed, frame: Fram
     prove identical(@plus.mirror.positions[..], plain_plus.shape(frame.number))
     prove identical(@minus.mirror.positions[..], plain_minus.shape(frame.number))
 
-    (quiet, noisy) =
-      rig.judge(snapshot, @quiet.mirror.positions, @plus.mirror.positions, @minus.mirror.positions)
+    (quiet, noisy) = rig.quiet_and_noisy_blur(
+      snapshot, @quiet.mirror.positions, @plus.mirror.positions, @minus.mirror.positions,
+    )
     @quiet_sum += quiet
     @noisy_sum += noisy
     @judged += 1

@@ -4,7 +4,7 @@ import ./samples { height_at, plain_slopes, small_json, small_night }
 const short_run = Run { seed: 1, seconds: 0.4, snapshot_count: 24 }
 
 // Tries one star, with nothing known from any other.
-fn Rig.try_star(self, star: Star, speed: Speed, gains: [Gain]) -> List<Trial> {
+fn Rig.try_gains(self, star: Star, speed: Speed, gains: [Gain]) -> List<Trial> {
   var known: TargetBlurs = Map()
   @try_speed(star, speed, gains, @baselines(), edit known)
 }
@@ -22,7 +22,7 @@ fn outcome(changes: [(Str, Str)], speed: Speed = 500, gain: Gain = 0.4) -> (Blur
 
   tonight = night.parse(source)
   rig = Rig.new(tonight, short_run)
-  (rig.try_star(tonight.stars()[0], speed, [gain])[0].blur, rig.baselines())
+  (rig.try_gains(tonight.stars()[0], speed, [gain])[0].blur, rig.baselines())
 }
 
 const bright = (`"magnitude": 11`, `"magnitude": -5`)
@@ -81,14 +81,15 @@ test "the loop passes as much noise as control theory says" {
     )
   })
 
-  for trial in rig.try_star(centered, 500, [0.2, 0.7]) {
+  for trial in rig.try_gains(centered, 500, [0.2, 0.7]) {
     share = trial.gain * (1.0 + trial.gain) / ((1.0 - trial.gain) * (2.0 + trial.gain))
     expect (F64(trial.blur.noise) / (share * one_frame.sum() / 1000.0)).is_near(1.0, 0.1)
   }
 }
 
-// A plain model of one loop on the small night. It has its own mirror, delay, line of sight and
-// measure of blur, and shares the air, the sensor and the reconstructor with the program.
+// The tests' own model of one loop on the small night, which is apart from the claims' plain loop.
+// It has its own mirror, delay, line of sight and measure of blur, and shares the air, the sensor
+// and the reconstructor with the program.
 
 fn bump(gaps: F64) -> F64 {
   (max(2.0 - gaps.abs(), 0.0).powi(3) - 4.0 * max(1.0 - gaps.abs(), 0.0).powi(3)) / 6.0
@@ -129,7 +130,7 @@ fn displaced(night: Night, waves: [Wave], star: Star) -> List<Wave> {
 type Controller = pseudo_open | classic
 
 // Returns the actuators' positions during each frame.
-fn plain_loop(
+fn model_shapes(
   night: Night,
   rig: Rig,
   star: Star,
@@ -169,7 +170,7 @@ fn plain_loop(
   shapes
 }
 
-fn plain_variance(grid: Grid, snapshot: Snapshot, positions: [F64]) -> F64 {
+fn model_variance(grid: Grid, snapshot: Snapshot, positions: [F64]) -> F64 {
   left = List.filled_by(grid.cells.size, i => {
     (x, y) = (grid.centers[grid.cells[i].column], grid.centers[grid.cells[i].row])
     snapshot.heights[i] - mirror_height(positions, x, y)
@@ -178,8 +179,8 @@ fn plain_variance(grid: Grid, snapshot: Snapshot, positions: [F64]) -> F64 {
   left.sum(h => h * h) / F64(left.size) - (left.sum() / F64(left.size)).powi(2)
 }
 
-// Returns the mean blur of the plain loop, run once with each of these signs on the noise.
-fn plain_blur(
+// Returns the mean blur of the model's loop, run once with each of these signs on the noise.
+fn model_blur(
   night: Night,
   rig: Rig,
   star: Star,
@@ -188,12 +189,12 @@ fn plain_blur(
   noise_signs: [F64] = [1.0, -1.0],
 ) -> F64 {
   grid = Grid.new(night.telescope, 32)
-  runs = noise_signs.map(sign => plain_loop(night, rig, star, trial, controller, sign))
+  runs = noise_signs.map(sign => model_shapes(night, rig, star, trial, controller, sign))
   var sum = 0.0
   for snapshot in rig.snapshots {
     for shapes in runs {
       frame = (snapshot.seconds * F64(trial.speed)).floor().to_int() else panic("it's a short run")
-      sum += plain_variance(grid, snapshot, shapes[frame])
+      sum += model_variance(grid, snapshot, shapes[frame])
     }
   }
 
@@ -243,9 +244,9 @@ test "the baselines are the blurs of a flat mirror, and of one that follows the 
     wanted = rig.reconstructor.positions(view.slopes(snapshot.seconds))
     var reached = wanted.map(position => max(-0.25, min(0.25, position)))
     reached[8] = 0.0
-    flat += plain_variance(grid, snapshot, [0.0; 25]) / 24.0
-    instant += plain_variance(grid, snapshot, reached) / 24.0
-    unlimited += plain_variance(grid, snapshot, wanted) / 24.0
+    flat += model_variance(grid, snapshot, [0.0; 25]) / 24.0
+    instant += model_variance(grid, snapshot, reached) / 24.0
+    unlimited += model_variance(grid, snapshot, wanted) / 24.0
   }
 
   baselines = rig.baselines()
@@ -276,9 +277,9 @@ test "the parts add up to a plain loop's blur, whatever the delay and the mirror
   }
 
   rig = Rig.new(tonight, short_run)
-  for trial in rig.try_star(centered, speed, [0.05, 0.3]) {
+  for trial in rig.try_gains(centered, speed, [0.05, 0.3]) {
     expect F64(trial.blur.total())
-      .is_near(plain_blur(tonight, rig, centered, trial, :pseudo_open), 1.0)
+      .is_near(model_blur(tonight, rig, centered, trial, :pseudo_open), 1.0)
   }
 }
 
@@ -299,9 +300,9 @@ test "lag and detail are what the same loop leaves without noise, and noise is a
   tonight.control.delay_frames = delay_frames
   rig = Rig.new(tonight, Run { ..short_run, snapshot_count: 3 })
   tried_gain = stability.highest_gain(delay_frames) * F64(gain) / 100.0
-  trial = rig.try_star(star, 100, [tried_gain])[0]
-  noisy = plain_blur(tonight, rig, star, trial, :pseudo_open)
-  quiet = plain_blur(tonight, rig, star, trial, :pseudo_open, noise_signs: [0.0])
+  trial = rig.try_gains(star, 100, [tried_gain])[0]
+  noisy = model_blur(tonight, rig, star, trial, :pseudo_open)
+  quiet = model_blur(tonight, rig, star, trial, :pseudo_open, noise_signs: [0.0])
   expect F64(trial.blur.lag + trial.blur.detail).is_near(min(quiet, noisy), 1.0)
   expect F64(trial.blur.noise).is_near(max(noisy - quiet, 0.0), 1.0)
 }
@@ -331,10 +332,10 @@ test "the offset is what's left, apart from noise, beyond the plain noiseless lo
   }
 
   rig = Rig.new(tonight, Run { ..short_run, snapshot_count: 3 })
-  trial = rig.try_star(star, 50, [0.008 * F64(gain)])[0]
-  noisy = plain_blur(tonight, rig, star, trial, :pseudo_open)
-  quiet = plain_blur(tonight, rig, star, trial, :pseudo_open, noise_signs: [0.0])
-  on_target = plain_blur(tonight, rig, centered, trial, :pseudo_open, noise_signs: [0.0])
+  trial = rig.try_gains(star, 50, [0.008 * F64(gain)])[0]
+  noisy = model_blur(tonight, rig, star, trial, :pseudo_open)
+  quiet = model_blur(tonight, rig, star, trial, :pseudo_open, noise_signs: [0.0])
+  on_target = model_blur(tonight, rig, centered, trial, :pseudo_open, noise_signs: [0.0])
   expect F64(trial.blur.total()).is_near(noisy, 1.0)
   expect F64(trial.blur.noise).is_near(max(noisy - quiet, 0.0), 1.0)
   expect F64(trial.blur.offset).is_near(max(min(noisy, quiet) - on_target, 0.0), 1.0)
@@ -345,8 +346,8 @@ test "a star a little upwind lowers the lag, and one downwind adds an offset" {
   tonight.atmosphere.layers[0].height_m = 10_000.0
   rig = Rig.new(tonight, short_run)
   (upwind, downwind) = (
-    rig.try_star(Star { ..centered, offset_arcsec: 1.0, toward_deg: 240.0 }, 500, [0.4])[0].blur,
-    rig.try_star(Star { ..centered, offset_arcsec: 1.0, toward_deg: 60.0 }, 500, [0.4])[0].blur,
+    rig.try_gains(Star { ..centered, offset_arcsec: 1.0, toward_deg: 240.0 }, 500, [0.4])[0].blur,
+    rig.try_gains(Star { ..centered, offset_arcsec: 1.0, toward_deg: 60.0 }, 500, [0.4])[0].blur,
   )
   on_target = outcome([]).0
   expect upwind.offset == 0 and upwind.lag < on_target.lag / 2
@@ -355,7 +356,7 @@ test "a star a little upwind lowers the lag, and one downwind adds an offset" {
 
 test "a classic integrator, which measures the light off the mirror, leaves about the same blur" {
   rig = Rig.new(small_night(), short_run)
-  trial = rig.try_star(centered, 250, [each(0.2, 0.6)])[0]
-  classic = plain_blur(small_night(), rig, centered, trial, :classic)
+  trial = rig.try_gains(centered, 250, [each(0.2, 0.6)])[0]
+  classic = model_blur(small_night(), rig, centered, trial, :classic)
   expect (F64(trial.blur.total()) / classic).is_near(1.0, 0.05)
 }
