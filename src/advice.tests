@@ -2,7 +2,7 @@ import ./blur { Blur }
 import ./night {
   Atmosphere, Control, CurrentSetting, GuideStar, Layer, MirrorLayout, SensorLayout, Telescope,
 }
-import ./samples { small_json, small_night, with_stars }
+import ./samples { brief_run, small_json, small_night, with_stars }
 
 const short_run = Run { seed: 1, seconds: 0.5, snapshot_count: 32 }
 
@@ -107,8 +107,6 @@ test "a seed gives the same advice again, and a trial doesn't depend on what els
   expect advise(Night { ..small_night(), control }, short_run).candidates[0].trials
     == [advice.candidates[0].trials[3]]
 }
-
-const brief_run = Run { seed: 1, seconds: 0.1, snapshot_count: 4 }
 
 // The faintest of these stars lose one speed or both, and a third are on the target.
 data Drawn { faintness: Sixth, offset: Sixth, bearing: Sixth }
@@ -252,7 +250,7 @@ test "any mix of extremes gives advice that's safe, or none" (
     control: Control { delay_frames, speeds_hz: [1, 1200], gains: [0.001, 0.5, 1.0, 100.0] },
   }
 
-  run = Run { seed, seconds: 0.1, snapshot_count: 4 }
+  run = Run { ..brief_run, seed }
   advice = advise(tonight, run)
 
   // At 1 Hz the run ends before any measurement is old enough to use.

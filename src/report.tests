@@ -1,68 +1,41 @@
 import ./advice { Current, Verdict }
-import ./blur { Blur }
 import ./mirror { Mirror }
 import ./night { Control, GuideStar, Layer, Star, Telescope }
-import ./samples { small_json, small_night, with_stars }
+import ./sample_reports {
+  advice_from_one_trial, brief_report, candidates_that_tried, neighbor, on_first_star,
+  sample_advice, sample_run, sample_trial, several_stars, trial_with_offset, unlisted_trial,
+}
+import ./samples { ShortDelay, brief_run, small_json, small_night, with_stars }
 import ./servo { Servo }
 import ./simulation { Baselines }
-
-const run = Run { seed: 7, seconds: 1.5 }
 
 const too_short =
   "The run is too short for so slow a loop to settle, which adds lag. Raise --seconds."
 
-fn sample_advice() -> Advice {
-  best = Trial {
-    speed: 500,
-    gain: 0.2,
-    blur: Blur { lag: 900, noise: 1600, offset: 0, detail: 14_400 },
-  }
+const may_be_luck = "The high air moves too little in this run, so the stars' order may be luck."
 
-  candidate = Candidate {
-    star: small_night().stars()[0],
-    photon_rate: 30_000.0,
-    trials: [
-      Trial {
-        speed: 200,
-        gain: 0.2,
-        blur: Blur { lag: 25_600, noise: 0, offset: 0, detail: 14_400 },
-      },
-      Trial {
-        speed: 200,
-        gain: 0.5,
-        blur: Blur { lag: 6400, noise: 1700, offset: 0, detail: 14_400 },
-      },
-      best,
-      Trial {
-        speed: 500,
-        gain: 0.5,
-        blur: Blur { lag: 100, noise: 5100, offset: 0, detail: 14_400 },
-      },
-    ],
-    starved_speeds: [],
-  }
+type Hundredths = Int where 1 <= it <= 100
+type Tenths = Int where 0 <= it <= 100
+type MiddlingDelay = Int where 1 <= it <= 20
+type FramesPerDelay = Int where 1 <= it <= 60
 
-  Advice {
-    recommended: first_star(best),
-    current: none,
-    candidates: [candidate],
-    unstable_gains: [0.9, 1.0],
-    baselines: Baselines { flat: 640_000, instant: 14_400, unlimited: 10_000 },
-    lenslet_count: 12,
-  }
-}
+// Few values, so that lists often have repeats, and meet their limits.
+type Step = Int where 1 <= it <= 5
 
-fn sample_trial(at: Int) -> Trial { sample_advice().candidates[0].trials[at] }
+// Few values, so that layers often share a wind, and it often moves exactly 30 m.
+data DrawnLayer { weight: Step, height: Step, wind: Step }
 
-fn first_star(trial: Trial) -> Choice { Choice { star: 0, trial } }
+fn DrawnLayer.weight_tenths(self) -> Int { [0, 1, 7, 33, 600][@weight - 1] }
+fn DrawnLayer.height_dm(self) -> Int { [0, 3, 1001, 43_210, 1_000_000][@height - 1] }
 
-// Returns the sample's candidates, had these been the trials.
-fn having_tried(take trials: List<Trial>) -> List<Candidate> {
-  [Candidate { ..sample_advice().candidates[0], trials }]
+// Returns the lines between a report's table and its last line.
+fn below_table(report: Str) -> List<Text> {
+  sections = report.split_text("\n\n").list()
+  sections[sections.size - 2].lines().map(line => copy line)
 }
 
 test "a recommendation comes with its budget and the best gain at each speed" {
-  expect text(small_night(), run, sample_advice(), lists_all: false) == """
+  expect text(small_night(), sample_run, sample_advice(), lists_all: false) == """
     Run the loop at 500 Hz with a gain of 0.2.
 
     That leaves 130 nm rms of the air's 800 nm, for a Strehl ratio of 0.87 at 2200 nm.
@@ -87,46 +60,46 @@ test "a recommendation comes with its budget and the best gain at each speed" {
 }
 
 test "the full table has every trial" {
-  report = text(small_night(), run, sample_advice(), lists_all: true)
+  report = text(small_night(), sample_run, sample_advice(), lists_all: true)
   expect report.lines().count(line => line.starts_with("200 ") or line.starts_with("500 ")) == 4
   expect report.count("<- best") == 1
 }
 
 test "without a recommendation, it says why and marks nothing as best" {
   useless = Advice { ..sample_advice(), recommended: none }
-  report = text(small_night(), run, useless, lists_all: false)
+  report = text(small_night(), sample_run, useless, lists_all: false)
   expect report.lines()[0]
     == "No recommendation: no setting does better than a flat mirror, which leaves 800 nm rms."
   expect not report.contains("<- best")
 
   var unstable = small_night()
   unstable.control.gains = useless.unstable_gains
-  expect text(unstable, run, Advice { ..useless, candidates: having_tried([]) }, lists_all: false)
-      .lines()[0]
-    == "No recommendation: no gain passes the delay stability check."
+  expect text(
+    unstable,
+    sample_run,
+    Advice { ..useless, candidates: candidates_that_tried([]) },
+    lists_all: false,
+  ).lines()[0] == "No recommendation: no gain passes the delay stability check."
 }
 
 test "a higher gain is suggested if the stability check leaves room for one" {
   // The best is 0.5 and the limit is 0.8, whether or not gains beyond it were listed too.
   sample = sample_advice()
   unstable_gains = each(List<stability.Gain>(), sample.unstable_gains)
-  advice = Advice { ..sample, recommended: first_star(sample_trial(1)), unstable_gains }
-  expect cautions(small_night(), run, advice) == [
+  advice = Advice { ..sample, recommended: on_first_star(sample_trial(1)), unstable_gains }
+  expect cautions(small_night(), sample_run, advice) == [
     "The best speed is the lowest that was tried, so a lower one may do better.",
     "The best gain is the highest that was tried, so a higher one may do better.",
   ]
 }
 
 test "the one gain that passes, of several, gets the cautions on both sides" {
-  advice = Advice { ..only(500, 0.3), unstable_gains: [0.9, 1.0] }
-  expect cautions(small_night(), run, advice) == [
+  advice = Advice { ..advice_from_one_trial(500, 0.3), unstable_gains: [0.9, 1.0] }
+  expect cautions(small_night(), sample_run, advice) == [
     "The best gain is the lowest that was tried, so a lower one may do better.",
     "The best gain is the highest that was tried, so a higher one may do better.",
   ]
 }
-
-type Hundredths = Int where 1 <= it <= 100
-type ShortDelay = Int where 1 <= it <= 5
 
 test "given a choice of gains, the report says if the search stopped short of the stable ones" (
   listed: [Hundredths; 3],
@@ -135,20 +108,16 @@ test "given a choice of gains, the report says if the search stopped short of th
   gains: List<stability.Gain> = listed.map(hundredths => F64(hundredths) / 100.0)
   control = Control { delay_frames, speeds_hz: [500], gains }
   tonight = Night { ..small_night(), control }
-  brief = Run { seed: 1, seconds: 0.1, snapshot_count: 4 }
-  tuned = advice.advise(tonight, brief)
+  tuned = advice.advise(tonight, brief_run)
   best = tuned.recommended?.trial else return
 
   passes = gains.filter(gain => stability.is_stable(gain, delay_frames))
   had_choice = gains.any(gain => gain != best.gain)
   has_room = stability.is_stable(best.gain + 0.0005, delay_frames)
-  expect text(tonight, brief, tuned, lists_all: false)
+  expect text(tonight, brief_run, tuned, lists_all: false)
       .contains("gain is the highest that was tried")
     == (had_choice and has_room and passes.all(gain => gain <= best.gain))
 }
-
-// Few values, so that lists often have repeats, and meet their limits.
-type Step = Int where 1 <= it <= 5
 
 test "speeds and gains get a caution at each end of those tried where there's room beyond" (
   speed_steps: [Step; 3],
@@ -161,7 +130,7 @@ test "speeds and gains get a caution at each end of those tried where there's ro
   tonight.sensor.min_photons = 29_858.0 / (F64(top) + 0.5)
   tonight.control.speeds_hz = speed_steps.map(step => 100 + step)
   tonight.control.gains = gain_steps.map(step => F64(step) / 5.0)
-  tuned = advice.advise(tonight, Run { seed: 1, seconds: 0.1, snapshot_count: 1 })
+  tuned = advice.advise(tonight, Run { ..brief_run, snapshot_count: 1 })
   for best in tuned.candidates[0].trials {
     var expected = List<Text>()
     for (setting, listed, value, limit) in [
@@ -184,8 +153,8 @@ test "speeds and gains get a caution at each end of those tried where there's ro
 
     expect cautions(
       tonight,
-      Run { ..run, seconds: 60.0 },
-      Advice { ..tuned, recommended: first_star(best) },
+      Run { ..sample_run, seconds: 60.0 },
+      Advice { ..tuned, recommended: on_first_star(best) },
     ) == expected
   }
 }
@@ -193,32 +162,22 @@ test "speeds and gains get a caution at each end of those tried where there's ro
 test "a setting that's listed alone gets no caution, unless the run is too short for it" {
   advice = Advice {
     ..sample_advice(),
-    candidates: having_tried([sample_trial(2)]),
+    candidates: candidates_that_tried([sample_trial(2)]),
     unstable_gains: [],
   }
 
-  expect cautions(small_night(), run, advice) == []
-  expect cautions(small_night(), Run { ..run, seconds: 0.15 }, advice) == [too_short]
-}
-
-// Advice from trying just one setting.
-fn only(speed: night.Speed, gain: stability.Gain) -> Advice {
-  best = Trial { ..sample_trial(0), speed, gain }
-  Advice {
-    ..sample_advice(),
-    recommended: first_star(best),
-    candidates: having_tried([best]),
-    unstable_gains: [],
-  }
+  expect cautions(small_night(), sample_run, advice) == []
+  expect cautions(small_night(), Run { ..sample_run, seconds: 0.15 }, advice) == [too_short]
 }
 
 test "a loop that's still ringing from its start hasn't settled" {
   // After 10 frames, this loop is still off by a third of the air's height.
-  expect cautions(small_night(), Run { ..run, seconds: 0.4 }, only(100, 0.8)) == [too_short]
+  expect cautions(
+    small_night(),
+    Run { ..sample_run, seconds: 0.4 },
+    advice_from_one_trial(100, 0.8),
+  ) == [too_short]
 }
-
-type MiddlingDelay = Int where 1 <= it <= 20
-type FramesPerDelay = Int where 1 <= it <= 60
 
 test "a run is too short just if a thousandth of the flat start is left after its first quarter" (
   delay_frames: MiddlingDelay,
@@ -237,16 +196,14 @@ test "a run is too short just if a thousandth of the flat start is left after it
 
   var tonight = small_night()
   tonight.control.delay_frames = delay_frames
-  lines = cautions(tonight, Run { ..run, seconds: 4.0 }, only(settling_frames, gain))
+  lines = cautions(
+    tonight,
+    Run { ..sample_run, seconds: 4.0 },
+    advice_from_one_trial(settling_frames, gain),
+  )
 
   // Rounding may put exactly a thousandth on either side.
   expect if lines.has(too_short) { most_left > 0.001 - 1e-12 } else { most_left < 0.001 + 1e-12 }
-}
-
-// Returns the report on a tenth of a second of one setting.
-fn brief_report(tonight: Night, control: Control) -> Text {
-  (tried, brief) = (Night { ..tonight, control }, Run { seed: 1, seconds: 0.1, snapshot_count: 4 })
-  text(tried, brief, advice.advise(tried, brief), lists_all: false)
 }
 
 test "a night that any stable loop would sharpen isn't given up on for want of time" (
@@ -261,8 +218,6 @@ test "a night that any stable loop would sharpen isn't given up on for want of t
   report = brief_report(tonight, Control { delay_frames, speeds_hz: [3 * speed], gains: [gain] })
   expect report.starts_with("Run the loop") or report.contains(too_short)
 }
-
-type Tenths = Int where 0 <= it <= 100
 
 test "a speed is in the table if it has enough photons, and is otherwise named as left out" (
   faintness: Tenths,
@@ -306,7 +261,8 @@ test "a longer run isn't suggested if noise or the mirror is why no setting help
 }
 
 test "the printed gain reads back as exactly the one that passed the check" (gain: stability.Gain) {
-  line = instruction(small_night(), sample_advice(), first_star(Trial { ..sample_trial(0), gain }))
+  line =
+    instruction(small_night(), sample_advice(), on_first_star(Trial { ..sample_trial(0), gain }))
   expect line.trim_prefix("Run the loop at 200 Hz with a gain of ").trim_suffix(".\n").to_float()
     == gain
 }
@@ -316,55 +272,30 @@ test "a higher gain isn't suggested if the best is the highest that passes" {
   best = Trial { ..low, gain: 0.8 }
   advice = Advice {
     ..sample_advice(),
-    recommended: first_star(best),
-    candidates: having_tried([low, best]),
+    recommended: on_first_star(best),
+    candidates: candidates_that_tried([low, best]),
     unstable_gains: [],
   }
 
-  expect cautions(small_night(), run, advice) == []
+  expect cautions(small_night(), sample_run, advice) == []
 }
 
 test "the mirror's limits are blamed only if they add at least a printed nanometer" {
   baselines = Baselines { flat: 640_000, instant: each(9000, 10_000, 10_050), unlimited: 10_000 }
-  report = text(small_night(), run, Advice { ..sample_advice(), baselines }, lists_all: false)
+  report =
+    text(small_night(), sample_run, Advice { ..sample_advice(), baselines }, lists_all: false)
   expect not report.contains("Dead actuators")
 }
 
 test "the Strehl ratio is for the stated wavelength" {
   telescope = Telescope { diameter_m: 2.0, science_wavelength_nm: 1100.0 }
-  report = text(Night { ..small_night(), telescope }, run, sample_advice(), lists_all: false)
+  report = text(Night { ..small_night(), telescope }, sample_run, sample_advice(), lists_all: false)
   expect report.contains("for a Strehl ratio of 0.58 at 1100 nm.")
-}
-
-fn star(take name: night.Name, magnitude: night.Magnitude = 11.0) -> Star {
-  Star { name, magnitude, offset_arcsec: 30.0, toward_deg: 0.0 }
-}
-
-fn off_target(speed: night.Speed, gain: stability.Gain, offset: blur.Variance) -> Trial {
-  Trial { speed, gain, blur: Blur { lag: 900, noise: 1600, offset, detail: 14_400 } }
-}
-
-// The first star isn't the best, the next two tie, and the last is too faint to try.
-fn several_stars() -> (Night, Advice) {
-  near: List<Trial> = [off_target(200, 0.2, 2700), off_target(200, 0.5, 2700)]
-  candidates: List<Candidate> = [
-    Candidate {
-      star: star("HD 1234"),
-      photon_rate: 30_000.0,
-      trials: [off_target(200, 0.2, 250_000), off_target(500, 0.2, 160_000)],
-      starved_speeds: [],
-    },
-    Candidate { star: star("Z"), photon_rate: 400.0, trials: near, starved_speeds: [500] },
-    Candidate { star: star("A"), photon_rate: 200.0, trials: near, starved_speeds: [500] },
-    Candidate { star: star("dim"), photon_rate: 0.5, trials: [], starved_speeds: [200, 500] },
-  ]
-  advice = Advice { ..sample_advice(), recommended: Choice { star: 1, trial: near[0] }, candidates }
-  (with_stars(advice.candidates.map(each => copy each.star)), advice)
 }
 
 test "with guide_stars, it names the star, and has a row for each that was tried" {
   (tonight, advice) = several_stars()
-  expect text(tonight, run, advice, lists_all: false) == """
+  expect text(tonight, sample_run, advice, lists_all: false) == """
     Guide on Z, and run the loop at 200 Hz with a gain of 0.2.
 
     That leaves 140 nm rms of the air's 800 nm, for a Strehl ratio of 0.85 at 2200 nm.
@@ -413,7 +344,7 @@ test "the full table goes star by star, in the file's order" {
 test "a higher speed isn't suggested at the recommended star's own top speed" {
   (tonight, advice) = several_stars()
   recommended = Choice { star: 2, trial: advice.candidates[2].trials[0] }
-  expect cautions(tonight, run, Advice { ..advice, recommended }) == [
+  expect cautions(tonight, sample_run, Advice { ..advice, recommended }) == [
     "The best speed is the lowest that was tried, so a lower one may do better.",
     "The best gain is the lowest that was tried, so a lower one may do better.",
   ]
@@ -429,7 +360,7 @@ test "a longer run is suggested just if some star's noise, offset and detail bea
     baselines: Baselines { ..advice.baselines, flat },
   }
 
-  expect cautions(tonight, Run { ..run, seconds: 0.1 }, useless)
+  expect cautions(tonight, Run { ..sample_run, seconds: 0.1 }, useless)
     == if flat > 18_700 { [too_short] } else { [] }
 }
 
@@ -439,15 +370,10 @@ test "the stars are blamed if none has a speed left, unless no gain passes eithe
     (20.0, 0.9, "no gain passes the delay stability check."),
     (11.0, 0.3, "no setting does better than a flat mirror"),
   )
-  var tonight = with_stars([star("A", 19.0), star("B", magnitude)])
+  var tonight = with_stars([neighbor("A", 19.0), neighbor("B", magnitude)])
   tonight.mirror.travel_um = 0.0
   report = brief_report(tonight, Control { delay_frames: 2, speeds_hz: [500], gains: [gain] })
   expect report.starts_with("No recommendation: {reason}")
-}
-
-// Returns a setting that isn't among the sample's trials, and leaves this much lag.
-fn unlisted(lag: blur.Variance) -> Trial {
-  Trial { speed: 400, gain: 0.35, blur: Blur { lag, noise: 2500, offset: 0, detail: 14_400 } }
 }
 
 test "the blur of a setting that isn't kept comes just before the delay, after any other reason" {
@@ -458,19 +384,23 @@ test "the blur of a setting that isn't kept comes just before the delay, after a
     (Verdict.no_better_than_flat, "it does no better than a flat mirror"),
   )
   before = Advice { ..sample_advice(), recommended: each(sample_advice().recommended, none) }
-  after = Advice { ..before, current: Current { choice: first_star(unlisted(793_100)), verdict } }
+  after = Advice {
+    ..before,
+    current: Current { choice: on_first_star(unlisted_trial(793_100)), verdict },
+  }
+
   why = if reason.is_empty() { "" } else { "The loop can't stay as it is, since {reason}.\n" }
   lists_all = each(false, true)
-  expect text(small_night(), run, after, lists_all)
-    == text(small_night(), run, before, lists_all)
+  expect text(small_night(), sample_run, after, lists_all)
+    == text(small_night(), sample_run, before, lists_all)
       .replace("With a delay", "{why}The current setting leaves 900 nm rms.\nWith a delay")
 }
 
 test "a setting that's kept gets the first line and the budget, and the rest is unchanged" {
   before = Advice { ..sample_advice(), recommended: each(sample_advice().recommended, none) }
-  current = Current { choice: first_star(unlisted(1600)), verdict: :kept }
-  (_, rest) = text(small_night(), run, before, lists_all: false).cut_text("The best gain at")
-  expect text(small_night(), run, Advice { ..before, current }, lists_all: false) == """
+  current = Current { choice: on_first_star(unlisted_trial(1600)), verdict: :kept }
+  (_, rest) = text(small_night(), sample_run, before, lists_all: false).cut_text("The best gain at")
+  expect text(small_night(), sample_run, Advice { ..before, current }, lists_all: false) == """
     Keep the loop at 400 Hz with a gain of 0.35.
 
     That leaves 136 nm rms of the air's 800 nm, for a Strehl ratio of 0.86 at 2200 nm.
@@ -484,18 +414,10 @@ test "a setting that's kept gets the first line and the budget, and the rest is 
 
 test "with guide_stars, a setting that's kept is named with its own star" {
   (tonight, advice) = several_stars()
-  current = Current { choice: Choice { star: 3, trial: unlisted(1600) }, verdict: :kept }
-  expect text(tonight, run, Advice { ..advice, current }, lists_all: false).lines()[0]
+  current = Current { choice: Choice { star: 3, trial: unlisted_trial(1600) }, verdict: :kept }
+  expect text(tonight, sample_run, Advice { ..advice, current }, lists_all: false).lines()[0]
     == "Keep guiding on dim, with the loop at 400 Hz and a gain of 0.35."
 }
-
-const may_be_luck = "The high air moves too little in this run, so the stars' order may be luck."
-
-// Few values, so that layers often share a wind, and it often moves exactly 30 m.
-data DrawnLayer { weight: Step, height: Step, wind: Step }
-
-fn DrawnLayer.weight_tenths(self) -> Int { [0, 1, 7, 33, 600][@weight - 1] }
-fn DrawnLayer.height_dm(self) -> Int { [0, 3, 1001, 43_210, 1_000_000][@height - 1] }
 
 test "a table of several stars is called luck just if the high air moves less than 30 m" (
   drawn: [DrawnLayer; 3],
@@ -517,7 +439,7 @@ test "a table of several stars is called luck just if the high air moves less th
     height_m: F64(drawn[i].height_dm()) / 10.0,
   })
 
-  // The ticket's rule, in whole numbers.
+  // The high wind and the time that it takes to move 30 m, worked out in whole numbers.
   counts = drawn.map(layer => layer.weight_tenths() * layer.height_dm())
   counted_winds = List.filled_by(3, i => counts[i] * winds_mm_s[i]).sum()
   tenths = [1, 20, 149, 1000, 36_000][length - 1]
@@ -535,7 +457,7 @@ test "a table of several stars is called luck just if the high air moves less th
   }
 
   if not (has_best and is_tried[1]) { advice.recommended = none }
-  timed = Run { ..run, seconds: F64(tenths) / 10.0 }
+  timed = Run { ..sample_run, seconds: F64(tenths) / 10.0 }
   tonight.atmosphere.layers[0].wind_m_s = 500.0
   in_a_gale = text(tonight, timed, advice, lists_all)
   expect not in_a_gale.contains(may_be_luck)
@@ -560,23 +482,17 @@ test "any doubt about the current setting's blur comes right before the delay, f
   // The best star has the photons for 400 Hz, the current one for 200 Hz, and gains up to 0.8 pass.
   (tonight, sample) = several_stars()
   before = Advice { ..sample, recommended: if has_best { sample.recommended } else { none } }
-  trial = off_target(4 * speed, F64(gain) / 100.0, 0)
+  trial = trial_with_offset(4 * speed, F64(gain) / 100.0, 0)
   current = Current { choice: Choice { star: 2, trial }, verdict }
   after = Advice { ..before, current }
   var doubts = List<Text>()
   if trial.speed > 200 {
     doubts.push(current_starved)
   } else if gain <= 80 {
-    as_listed = cautions(tonight, run, only(trial.speed, trial.gain))
+    as_listed = cautions(tonight, sample_run, advice_from_one_trial(trial.speed, trial.gain))
     if as_listed.has(too_short) { doubts.push(current_unsettled) }
   }
 
-  expect below_table(text(tonight, run, after, lists_all: false))
-    == on_current(after) + doubts + below_table(text(tonight, run, before, lists_all: false))
-}
-
-// Returns the lines between a report's table and its last line.
-fn below_table(report: Str) -> List<Text> {
-  sections = report.split_text("\n\n").list()
-  sections[sections.size - 2].lines().map(line => copy line)
+  expect below_table(text(tonight, sample_run, after, lists_all: false))
+    == on_current(after) + doubts + below_table(text(tonight, sample_run, before, lists_all: false))
 }

@@ -2,6 +2,12 @@
 import ./air { Wave }
 import ./night { Night, Star }
 import ./pupil { Grid }
+import ./simulation { Run }
+
+// The shortest run, with few snapshots, for tests that simulate many nights.
+pub const brief_run = Run { seed: 1, seconds: 0.1, snapshot_count: 4 }
+
+pub type ShortDelay = Int where 1 <= it <= 5
 
 pub const small_json = """
   \{

@@ -1,6 +1,5 @@
+import ./samples { ShortDelay }
 import ./stability { highest_gain, runaway_gain }
-
-type ShortDelay = Int where 1 <= it <= 5
 
 // Returns where a mirror with one actuator is during each frame.
 fn follow(readings: [F64], gain: Gain, delay: Delay) -> List<F64> {

@@ -1,5 +1,5 @@
 import ./night { Actuator, Control, Layer, MirrorLayout }
-import ./samples { height_at, plain_slopes, small_json, small_night }
+import ./samples { ShortDelay, height_at, plain_slopes, small_json, small_night }
 
 const short_run = Run { seed: 1, seconds: 0.4, snapshot_count: 24 }
 
@@ -284,7 +284,6 @@ test "the parts add up to a plain loop's blur, whatever the delay and the mirror
 }
 
 type Percent = Int where 1 <= it <= 100
-type ShortDelay = Int where 1 <= it <= 5
 
 test "lag and detail are what the same loop leaves without noise, and noise is all that it adds" (
   wind: Percent,
