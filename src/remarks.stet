@@ -1,22 +1,26 @@
-// The lines below the report's table.
+// The lines below the report's table. Each kind has a function, which returns no lines if it has
+// nothing to say.
 import ./advice { Advice }
 import ./high_wind { HighWind }
 import ./night { Night }
 import ./sensor { has_enough_photons, top_speed }
-import ./simulation { Run }
-import ./stability { highest_gain, is_stable, runaway_gain }
+import ./simulation { Baselines, Run }
+import ./stability { Delay, highest_gain, is_stable, runaway_gain }
 import ./wording { rms }
 
 pub fn below_table(night: Night, run: Run, advice: Advice) -> List<Text> {
-  on_current(advice)
-    + doubts_on_current(night, run, advice)
-    + remarks(night, advice)
-    + cautions(night, run, advice)
-    + on_high_air(night, run, advice)
+  why_current_is_not_kept(advice)
+    + current_blur_warning(night, run, advice)
+    + stability_check_lines(night, advice)
+    + starved_speed_lines(night, advice)
+    + mirror_limits_line(advice.baselines)
+    + list_end_cautions(night, advice)
+    + settling_caution(night, run, advice)
+    + high_air_warning(night, run, advice)
 }
 
 // Gives the blur of a current setting that isn't kept, and the reason if that blur isn't it.
-fn on_current(advice: Advice) -> List<Text> {
+fn why_current_is_not_kept(advice: Advice) -> List<Text> {
   current = advice.current else return []
   leaves = "The current setting leaves {rms(current.choice.trial.blur.total())} nm rms."
   reason = match current.verdict {
@@ -38,7 +42,7 @@ pub const current_unsettled =
     + "be wrong. Raise --seconds."
 
 // Says if the current setting's blur can't be trusted, whether or not it's kept.
-fn doubts_on_current(night: Night, run: Run, advice: Advice) -> List<Text> {
+fn current_blur_warning(night: Night, run: Run, advice: Advice) -> List<Text> {
   current = advice.current?.choice else return []
   (trial, delay) = (current.trial, night.control.delay_frames)
   photon_rate = advice.candidates[current.star].photon_rate
@@ -53,20 +57,22 @@ fn doubts_on_current(night: Night, run: Run, advice: Advice) -> List<Text> {
   []
 }
 
-fn remarks(night: Night, advice: Advice) -> List<Text> {
+// Gives the stability check's limit, and any listed gains that are above it.
+fn stability_check_lines(night: Night, advice: Advice) -> List<Text> {
   delay = night.control.delay_frames
-  var lines: List<Text> = [
-    "With a delay of {delay.with_noun("frame", "frames")}, the loop runs away at a gain of "
-      + "{runaway_gain(delay).round_to(3)}, and gains up to {highest_gain(delay)} pass the check.",
-  ]
-  if not advice.unstable_gains.is_empty() {
-    gains = advice.unstable_gains.map(gain => "{gain}").join(", ")
-    lines.push("Gains that fail it weren't tried: {gains}.")
-  }
+  limit = "With a delay of {delay.with_noun("frame", "frames")}, the loop runs away at a gain of "
+    + "{runaway_gain(delay).round_to(3)}, and gains up to {highest_gain(delay)} pass the check."
+  if advice.unstable_gains.is_empty() { return [limit] }
+  gains = advice.unstable_gains.map(gain => "{gain}").join(", ")
+  [limit, "Gains that fail it weren't tried: {gains}."]
+}
 
+// Gives the top speed of each star that's too faint for some of the listed speeds.
+fn starved_speed_lines(night: Night, advice: Advice) -> List<Text> {
+  least = night.sensor.min_photons
+  var lines = List<Text>()
   for candidate in advice.candidates {
     if candidate.starved_speeds.is_empty() { continue }
-    least = night.sensor.min_photons
     speeds = candidate.starved_speeds.map(speed => "{speed}").join(", ")
     lines.push(
       "The sensor's least photon count is {least}, which {candidate.star.name} gives up to "
@@ -74,34 +80,19 @@ fn remarks(night: Night, advice: Advice) -> List<Text> {
     )
   }
 
-  (instant, unlimited) = (advice.baselines.instant, advice.baselines.unlimited)
-  if instant > unlimited and rms(instant) != rms(unlimited) {
-    lines.push(
-      "Dead actuators or limited travel raise the mirror's detail from {rms(unlimited)} to {rms(instant)} nm."
-    )
-  }
-
   lines
 }
 
-const unsettled =
-  "The run is too short for so slow a loop to settle, which adds lag. Raise --seconds."
+// Says what dead actuators and limited travel cost, if that shows in whole nanometers.
+fn mirror_limits_line(baselines: Baselines) -> List<Text> {
+  (from, to) = (rms(baselines.unlimited), rms(baselines.instant))
+  if baselines.instant <= baselines.unlimited or from == to { return [] }
+  ["Dead actuators or limited travel raise the mirror's detail from {from} to {to} nm."]
+}
 
-// Says where a better setting for the recommended star may have been missed.
-fn cautions(night: Night, run: Run, advice: Advice) -> List<Text> {
-  delay = night.control.delay_frames
-  choice = advice.recommended else {
-    // More time can only take away lag, so it's no use if the other parts are already too large.
-    needs_time = advice.candidates.any(candidate => {
-      candidate.trials.any(trial => {
-        trial.blur.noise + trial.blur.offset + trial.blur.detail < advice.baselines.flat
-          and not trial.has_settled(delay, run)
-      })
-    })
-
-    return if needs_time { [unsettled] } else { [] }
-  }
-
+// Says if the best speed or gain is at an end of those tried, so that one beyond it may do better.
+fn list_end_cautions(night: Night, advice: Advice) -> List<Text> {
+  choice = advice.recommended else return []
   (candidate, best) = (advice.candidates[choice.star], choice.trial)
   (first, last) = (candidate.trials[0], candidate.trials[candidate.trials.size - 1])
   speed = Standing {
@@ -119,13 +110,10 @@ fn cautions(night: Night, run: Run, advice: Advice) -> List<Text> {
     is_lowest: best.gain == first.gain,
     is_highest: best.gain == last.gain,
     had_others: first.gain < last.gain or not advice.unstable_gains.is_empty(),
-    is_below_limit: best.gain < highest_gain(delay),
+    is_below_limit: best.gain < highest_gain(night.control.delay_frames),
   }
 
-  var lines = speed.cautions("speed") + gain.cautions("gain")
-  if not best.has_settled(delay, run) { lines.push(unsettled) }
-
-  lines
+  speed.cautions("speed") + gain.cautions("gain")
 }
 
 // Where the best speed or gain stands among the others.
@@ -148,8 +136,30 @@ fn at_edge(setting: Str, end: Str, beyond: Str) -> Text {
   "The best {setting} is the {end} that was tried, so a {beyond} one may do better."
 }
 
+// Says if the best setting hasn't settled or, if there's no best, if a longer run might find one.
+fn settling_caution(night: Night, run: Run, advice: Advice) -> List<Text> {
+  delay = night.control.delay_frames
+  needs_time = match advice.recommended {
+    some(best) => not best.trial.has_settled(delay, run)
+    none => might_beat_flat_in_time(advice, delay, run)
+  }
+
+  if not needs_time { return [] }
+  ["The run is too short for so slow a loop to settle, which adds lag. Raise --seconds."]
+}
+
+// More time can only take away lag, so it's no use to a trial whose other parts are too large.
+fn might_beat_flat_in_time(advice: Advice, delay: Delay, run: Run) -> Bool {
+  advice.candidates.any(candidate => {
+    candidate.trials.any(trial => {
+      trial.blur.noise + trial.blur.offset + trial.blur.detail < advice.baselines.flat
+        and not trial.has_settled(delay, run)
+    })
+  })
+}
+
 // Says if the table ranks stars on too little of the air that tells them apart.
-fn on_high_air(night: Night, run: Run, advice: Advice) -> List<Text> {
+fn high_air_warning(night: Night, run: Run, advice: Advice) -> List<Text> {
   if advice.candidates.count(candidate => not candidate.trials.is_empty()) < 2 { return [] }
   wind = HighWind(night.atmosphere.layers)
   if wind.is_enough(run.seconds) { return [] }
@@ -166,6 +176,6 @@ pub proof fn longer_run_is_enough(night: Night, run: Run, advice: Advice) {
   require night.has_star_list()
 
   claim if HighWind(night.atmosphere.layers).seconds_needed() is some(seconds) {
-    on_high_air(night, Run { ..run, seconds: F64(seconds) }, advice).is_empty()
+    high_air_warning(night, Run { ..run, seconds: F64(seconds) }, advice).is_empty()
   }
 }

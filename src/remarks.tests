@@ -29,6 +29,11 @@ data DrawnLayer { weight: Step, height: Step, wind: Step }
 fn DrawnLayer.weight_tenths(self) -> Int { [0, 1, 7, 33, 600][@weight - 1] }
 fn DrawnLayer.height_dm(self) -> Int { [0, 3, 1001, 43_210, 1_000_000][@height - 1] }
 
+// Returns both kinds of caution about the listed settings, so that a test sees one that's not due.
+fn ends_and_settling(tonight: Night, run: Run, advice: Advice) -> List<Text> {
+  list_end_cautions(tonight, advice) + settling_caution(tonight, run, advice)
+}
+
 // Returns the lines between a report's table and its last line.
 fn lines_below_table(report: Str) -> List<Text> {
   sections = report.split_text("\n\n").list()
@@ -73,12 +78,13 @@ test "any doubt about the current setting's blur comes right before the delay, f
   if trial.speed > 200 {
     doubts.push(current_starved)
   } else if gain <= 80 {
-    as_listed = cautions(tonight, sample_run, advice_from_one_trial(trial.speed, trial.gain))
+    as_listed =
+      ends_and_settling(tonight, sample_run, advice_from_one_trial(trial.speed, trial.gain))
     if as_listed.has(too_short) { doubts.push(current_unsettled) }
   }
 
   expect lines_below_table(text(tonight, sample_run, after, lists_all: false))
-    == on_current(after)
+    == why_current_is_not_kept(after)
       + doubts
       + lines_below_table(text(tonight, sample_run, before, lists_all: false))
 }
@@ -131,7 +137,7 @@ test "a higher gain is suggested if the stability check leaves room for one" {
   sample = sample_advice()
   unstable_gains = each(List<stability.Gain>(), sample.unstable_gains)
   advice = Advice { ..sample, recommended: on_first_star(sample_trial(1)), unstable_gains }
-  expect cautions(small_night(), sample_run, advice) == [
+  expect ends_and_settling(small_night(), sample_run, advice) == [
     "The best speed is the lowest that was tried, so a lower one may do better.",
     "The best gain is the highest that was tried, so a higher one may do better.",
   ]
@@ -147,13 +153,13 @@ test "a higher gain isn't suggested if the best is the highest that passes" {
     unstable_gains: [],
   }
 
-  expect cautions(small_night(), sample_run, advice) == []
+  expect ends_and_settling(small_night(), sample_run, advice) == []
 }
 
 test "a higher speed isn't suggested at the recommended star's own top speed" {
   (tonight, advice) = several_stars()
   recommended = Choice { star: 2, trial: advice.candidates[2].trials[0] }
-  expect cautions(tonight, sample_run, Advice { ..advice, recommended }) == [
+  expect ends_and_settling(tonight, sample_run, Advice { ..advice, recommended }) == [
     "The best speed is the lowest that was tried, so a lower one may do better.",
     "The best gain is the lowest that was tried, so a lower one may do better.",
   ]
@@ -161,7 +167,7 @@ test "a higher speed isn't suggested at the recommended star's own top speed" {
 
 test "the one gain that passes, of several, gets the cautions on both sides" {
   advice = Advice { ..advice_from_one_trial(500, 0.3), unstable_gains: [0.9, 1.0] }
-  expect cautions(small_night(), sample_run, advice) == [
+  expect ends_and_settling(small_night(), sample_run, advice) == [
     "The best gain is the lowest that was tried, so a lower one may do better.",
     "The best gain is the highest that was tried, so a higher one may do better.",
   ]
@@ -217,7 +223,7 @@ test "speeds and gains get a caution at each end of those tried where there's ro
       }
     }
 
-    expect cautions(
+    expect ends_and_settling(
       tonight,
       Run { ..sample_run, seconds: 60.0 },
       Advice { ..tuned, recommended: on_first_star(best) },
@@ -234,13 +240,14 @@ test "a setting that's listed alone gets no caution, unless the run is too short
     unstable_gains: [],
   }
 
-  expect cautions(small_night(), sample_run, advice) == []
-  expect cautions(small_night(), Run { ..sample_run, seconds: 0.15 }, advice) == [too_short]
+  expect ends_and_settling(small_night(), sample_run, advice) == []
+  expect ends_and_settling(small_night(), Run { ..sample_run, seconds: 0.15 }, advice)
+    == [too_short]
 }
 
 test "a loop that's still ringing from its start hasn't settled" {
   // After 10 frames, this loop is still off by a third of the air's height.
-  expect cautions(
+  expect ends_and_settling(
     small_night(),
     Run { ..sample_run, seconds: 0.4 },
     advice_from_one_trial(100, 0.8),
@@ -264,7 +271,7 @@ test "a run is too short just if a thousandth of the flat start is left after it
 
   var tonight = small_night()
   tonight.control.delay_frames = delay_frames
-  lines = cautions(
+  lines = ends_and_settling(
     tonight,
     Run { ..sample_run, seconds: 4.0 },
     advice_from_one_trial(settling_frames, gain),
@@ -306,7 +313,7 @@ test "a longer run is suggested just if some star's noise, offset and detail bea
     baselines: Baselines { ..advice.baselines, flat },
   }
 
-  expect cautions(tonight, Run { ..sample_run, seconds: 0.1 }, useless)
+  expect ends_and_settling(tonight, Run { ..sample_run, seconds: 0.1 }, useless)
     == if flat > 18_700 { [too_short] } else { [] }
 }
 
