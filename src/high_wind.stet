@@ -6,9 +6,8 @@ import big { Nat }
 import ./night { Layer }
 import ./simulation { Seconds }
 
-// How far the high air has to move, and the most that --seconds allows.
+// How far the high air has to move.
 const enough_m = 30.0
-const longest_run = 3600
 
 // The mean of the layers' wind speeds, each counted by its weight times its height, as a fraction.
 pub type HighWind { counted_speeds: Nat, count: Nat }
@@ -38,8 +37,10 @@ pub fn HighWind.seconds_needed(self) -> Int? {
     if @is_enough(F64(seconds)) { result is some(needed) and needed <= seconds }
   }
 
-  for seconds in 1..=longest_run {
-    if @is_enough(F64(seconds)) { return seconds }
+  var whole = 1
+  while Seconds.of(F64(whole)) is some(seconds) {
+    if @is_enough(seconds) { return whole }
+    whole += 1
   }
 
   none
