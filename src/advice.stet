@@ -25,13 +25,29 @@ pub data Candidate {
 // A trial, with its star's position among the candidates.
 pub data Choice { star: Size, trial: Trial }
 
-// The setting that's running now, and whether it can stay.
-pub data Current { choice: Choice, verdict: Verdict }
+// The setting that's running now, and how it meets each of the conditions for staying.
+pub data Current {
+  choice: Choice,
+  is_sharp_enough: Bool,
+  is_stable: Bool,
+  has_photons: Bool,
+  beats_flat: Bool,
+}
 
 // The last three are for a setting whose blur alone would have kept it.
 pub type Verdict = kept | too_blurry | unstable | starved | no_better_than_flat
 
-pub fn Advice.keeps_current(self) -> Bool { @current is some(now) and now.verdict is :kept }
+pub fn Current.verdict(self) -> Verdict {
+  if not @is_sharp_enough { return :too_blurry }
+
+  // Keeping a setting is advice to run it, so it's held to the rules for any recommendation.
+  if not @is_stable { return :unstable }
+  if not @has_photons { return :starved }
+  if not @beats_flat { return :no_better_than_flat }
+  :kept
+}
+
+pub fn Advice.keeps_current(self) -> Bool { @current is some(now) and now.verdict() is :kept }
 
 // Returns the setting that the operator is told to run.
 pub fn Advice.advised(self) -> Choice? {
@@ -241,14 +257,20 @@ fn is_sharp_enough(trial: Trial, best: Choice?, flat: Variance) -> Bool {
   400 * trial.blur.total() <= 441 * rival.trial.blur.total()
 }
 
-fn judge(trial: Trial, best: Choice?, delay: Delay, has_photons: Bool, flat: Variance) -> Verdict {
-  if not is_sharp_enough(trial, best, flat) { return :too_blurry }
-
-  // Keeping a setting is advice to run it, so it's held to the rules for any recommendation.
-  if not is_stable(trial.gain, delay) { return :unstable }
-  if not has_photons { return :starved }
-  if trial.blur.total() >= flat { return :no_better_than_flat }
-  :kept
+fn Current.new(
+  choice: Choice,
+  best: Choice?,
+  delay: Delay,
+  has_photons: Bool,
+  flat: Variance,
+) -> Current {
+  Current {
+    choice,
+    is_sharp_enough: is_sharp_enough(choice.trial, best, flat),
+    is_stable: is_stable(choice.trial.gain, delay),
+    has_photons,
+    beats_flat: choice.trial.blur.total() < flat,
+  }
 }
 
 // Tries the setting that's running now, if the night gives one. The operator is told its blur, so
@@ -266,7 +288,7 @@ fn try_current(night: Night, rig: Rig, baselines: Baselines, best: Choice?) -> C
 
   claim if result is some(now) {
     (star, trial) = (night.stars()[now.choice.star], now.choice.trial)
-    (now.verdict is :kept)
+    (now.verdict() is :kept)
       == (is_useful(trial, night.control.delay_frames, baselines.flat)
         and rig.sensor.photons(star.magnitude, 1.0) / F64(trial.speed) >= night.sensor.min_photons
         and if best is some(rival) { is_within_5_percent(trial, rival.trial) })
@@ -281,10 +303,7 @@ fn try_current(night: Night, rig: Rig, baselines: Baselines, best: Choice?) -> C
   trial = rig.try_speed(star, setting.speed_hz, [setting.gain], baselines, edit known)[0]
   photon_rate = rig.sensor.photons(star.magnitude, 1.0)
   has_photons = has_enough_photons(photon_rate, trial.speed, night.sensor.min_photons)
-  Current {
-    choice: Choice { star: at, trial },
-    verdict: judge(trial, best, night.control.delay_frames, has_photons, baselines.flat),
-  }
+  Current(Choice { star: at, trial }, best, night.control.delay_frames, has_photons, baselines.flat)
 }
 
 // Whether a trial's rms blur is at most 105% of another's. Both sides are squared.
@@ -439,6 +458,13 @@ pub fn advise(night: Night, run: Run) -> Advice {
     }
   }
 
+  // It's said to be stable, or to have the photons, just if it is or has, whatever its verdict.
+  claim if succeeds and result.current is some(now) {
+    (candidate, trial) = (result.candidates[now.choice.star], now.choice.trial)
+    now.is_stable == is_stable(trial.gain, stated_delay)
+      and now.has_photons == (candidate.photon_rate / F64(trial.speed) >= stated_least)
+  }
+
   // It's kept just if it could be recommended, and its rms blur is at most 5% above any best's.
   claim if Rig.new(night, run) returns stated_rig {
     if succeeds and result.current is some(now) {
@@ -446,7 +472,7 @@ pub fn advise(night: Night, run: Run) -> Advice {
       is_usable = is_stable(trial.gain, stated_delay)
         and stated_rig.sensor.photons(star.magnitude, 1.0) / F64(trial.speed) >= stated_least
         and trial.blur.total() < result.baselines.flat
-      (now.verdict is :kept)
+      (now.verdict() is :kept)
         == (is_usable
           and if result.recommended is some(best) { is_within_5_percent(trial, best.trial) })
     }
@@ -471,7 +497,7 @@ pub fn advise(night: Night, run: Run) -> Advice {
     if now.choice.star == best.star
         and now.choice.trial.speed == best.trial.speed
         and now.choice.trial.gain == best.trial.gain {
-      now.verdict is :kept
+      now.verdict() is :kept
     }
   }
 

@@ -48,23 +48,33 @@ test "the sharpest star is chosen, and a tie goes to the first even at a higher 
   expect choose(candidates, 2, 50) is none
 }
 
+fn verdict_on(
+  running: Trial,
+  best: Choice?,
+  delay: Delay,
+  has_photons: Bool,
+  flat: Variance,
+) -> Verdict {
+  Current(Choice { star: 0, trial: running }, best, delay, has_photons, flat).verdict()
+}
+
 test "the current setting is kept up to exactly 5% above the best's rms blur" {
   // These are 200 and 210 nm rms.
   best = Choice { star: 0, trial: trial(1000, 0.2, 40_000) }
-  expect judge(trial(500, 0.3, each(0, 40_000, 44_100)), best, 2, true, 90_000) is :kept
-  expect judge(trial(500, 0.3, 44_101), best, 2, true, 90_000) is :too_blurry
+  expect verdict_on(trial(500, 0.3, each(0, 40_000, 44_100)), best, 2, true, 90_000) is :kept
+  expect verdict_on(trial(500, 0.3, 44_101), best, 2, true, 90_000) is :too_blurry
 }
 
 test "with no recommendation, the current setting is kept just if it beats a flat mirror" {
-  expect judge(trial(500, 0.3, 99), none, 2, true, 100) is :kept
-  expect judge(trial(500, 0.3, 100), none, 2, true, 100) is :too_blurry
+  expect verdict_on(trial(500, 0.3, 99), none, 2, true, 100) is :kept
+  expect verdict_on(trial(500, 0.3, 100), none, 2, true, 100) is :too_blurry
 }
 
 test "a setting that couldn't be recommended isn't kept, however sharp it seems" {
   best = Choice { star: 0, trial: trial(1000, 0.2, 99) }
-  expect judge(trial(500, 0.801, 1), each(best, none), 2, each(true, false), 100) is :unstable
-  expect judge(trial(500, 0.8, 1), each(best, none), 2, false, 100) is :starved
-  expect judge(trial(500, 0.8, 100), best, 2, true, 100) is :no_better_than_flat
+  expect verdict_on(trial(500, 0.801, 1), each(best, none), 2, each(true, false), 100) is :unstable
+  expect verdict_on(trial(500, 0.8, 1), each(best, none), 2, false, 100) is :starved
+  expect verdict_on(trial(500, 0.8, 100), best, 2, true, 100) is :no_better_than_flat
 }
 
 test "each stable setting is tried once, in order" {
@@ -183,8 +193,21 @@ test "the current speed needs the photons of its own star" {
   tonight.sensor.read_noise_e = 0.0
   speed_hz = each(298, 299)
   tonight.control.current = CurrentSetting { star: "faint", speed_hz, gain: 0.2 }
-  expect advise(tonight, short_run).current?.verdict
+  expect advise(tonight, short_run).current?.verdict()
     == if speed_hz == 298 { Verdict.kept } else { Verdict.starved }
+}
+
+test "the current setting's photons and stability are recorded even if it's too blurry to keep" {
+  // The far star has the photons for 298 Hz, and gains up to 0.8 pass.
+  var tonight = with_stars([
+    Star { name: "near", magnitude: 5.0, offset_arcsec: 0.0, toward_deg: 0.0 },
+    Star { name: "far", magnitude: 16.0, offset_arcsec: 600.0, toward_deg: 0.0 },
+  ])
+  (speed_hz, gain) = (each(298, 299), each(0.8, 0.801))
+  tonight.control.current = CurrentSetting { star: "far", speed_hz, gain }
+  current = advise(tonight, brief_run).current else panic("the night has one")
+  expect current.verdict() is :too_blurry
+  expect current.has_photons == (speed_hz == 298) and current.is_stable == (gain == 0.8)
 }
 
 test "a near star beats a brighter one that's far off, and each has its own speeds" {

@@ -5,7 +5,7 @@ import ./high_wind { HighWind }
 import ./night { Night }
 import ./sensor { has_enough_photons, top_speed }
 import ./simulation { Baselines, Run }
-import ./stability { Delay, highest_gain, is_stable, runaway_gain }
+import ./stability { Delay, highest_gain, runaway_gain }
 import ./wording { rms }
 
 pub fn below_table(night: Night, run: Run, advice: Advice) -> List<Text> {
@@ -23,7 +23,7 @@ pub fn below_table(night: Night, run: Run, advice: Advice) -> List<Text> {
 fn why_current_is_not_kept(advice: Advice) -> List<Text> {
   current = advice.current else return []
   leaves = "The current setting leaves {rms(current.choice.trial.blur.total())} nm rms."
-  reason = match current.verdict {
+  reason = match current.verdict() {
     :kept => return []
     :too_blurry => return [leaves]
     :unstable => "its gain fails the delay stability check"
@@ -43,14 +43,9 @@ pub const current_unsettled =
 
 // Says if the current setting's blur can't be trusted, whether or not it's kept.
 fn current_blur_warning(night: Night, run: Run, advice: Advice) -> List<Text> {
-  current = advice.current?.choice else return []
-  (trial, delay) = (current.trial, night.control.delay_frames)
-  photon_rate = advice.candidates[current.star].photon_rate
-  if not has_enough_photons(photon_rate, trial.speed, night.sensor.min_photons) {
-    return [current_starved]
-  }
-
-  if is_stable(trial.gain, delay) and not trial.has_settled(delay, run) {
+  current = advice.current else return []
+  if not current.has_photons { return [current_starved] }
+  if current.is_stable and not current.choice.trial.has_settled(night.control.delay_frames, run) {
     return [current_unsettled]
   }
 

@@ -3,8 +3,8 @@ import ./mirror { Mirror }
 import ./night { Control, GuideStar, Layer }
 import ./report { text }
 import ./sample_reports {
-  advice_from_one_trial, brief_report, candidates_that_tried, on_first_star, sample_advice,
-  sample_run, sample_trial, several_stars, trial_with_offset, unlisted_trial,
+  advice_from_one_trial, brief_report, candidates_that_tried, current_with, on_first_star,
+  sample_advice, sample_run, sample_trial, several_stars, trial_with_offset, unlisted_trial,
 }
 import ./samples { ShortDelay, brief_run, small_json, small_night }
 import ./servo { Servo }
@@ -50,29 +50,35 @@ test "the blur of a setting that isn't kept comes just before the delay, after a
     (Verdict.no_better_than_flat, "it does no better than a flat mirror"),
   )
   before = Advice { ..sample_advice(), recommended: each(sample_advice().recommended, none) }
-  after = Advice {
-    ..before,
-    current: Current { choice: on_first_star(unlisted_trial(793_100)), verdict },
-  }
-
+  current = current_with(verdict, on_first_star(unlisted_trial(793_100)))
+  after = Advice { ..before, current }
   why = if reason.is_empty() { "" } else { "The loop can't stay as it is, since {reason}.\n" }
+  warning = if verdict is :starved { "{current_starved}\n" } else { "" }
   lists_all = each(false, true)
   expect text(small_night(), sample_run, after, lists_all)
     == text(small_night(), sample_run, before, lists_all)
-      .replace("With a delay", "{why}The current setting leaves 900 nm rms.\nWith a delay")
+      .replace("With a delay", "{why}The current setting leaves 900 nm rms.\n{warning}With a delay")
 }
 
 test "any doubt about the current setting's blur comes right before the delay, for any verdict" (
   speed: Hundredths,
   gain: Hundredths,
-  verdict: Verdict,
+  is_sharp_enough: Bool,
+  beats_flat: Bool,
   has_best: Bool,
 ) {
-  // The best star has the photons for 400 Hz, the current one for 200 Hz, and gains up to 0.8 pass.
+  // The current star has the photons for 200 Hz, and gains up to 0.8 pass.
   (tonight, sample) = several_stars()
   before = Advice { ..sample, recommended: if has_best { sample.recommended } else { none } }
   trial = trial_with_offset(4 * speed, F64(gain) / 100.0, 0)
-  current = Current { choice: Choice { star: 2, trial }, verdict }
+  current = Current {
+    choice: Choice { star: 2, trial },
+    is_sharp_enough,
+    is_stable: gain <= 80,
+    has_photons: trial.speed <= 200,
+    beats_flat,
+  }
+
   after = Advice { ..before, current }
   var doubts = List<Text>()
   if trial.speed > 200 {

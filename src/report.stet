@@ -1,6 +1,6 @@
 // Words the advice for the operator.
 import unicode
-import ./advice { Advice, Candidate, Choice }
+import ./advice { Advice, Candidate, Choice, advise }
 import ./air
 import ./blur { strehl_ratio }
 import ./night { Night }
@@ -12,7 +12,7 @@ import ./wording { rms }
 // With `lists_all`, the table has every trial, and not just the best for each star or speed.
 pub fn text(night: Night, run: Run, advice: Advice, lists_all: Bool) -> Text {
   // The first line gives the star and setting to keep or to change to, or says that there's none.
-  claim if advice.current is some(now) and now.verdict is :kept {
+  claim if advice.current is some(now) and now.verdict() is :kept {
     result.starts_with(instruction_to_keep(night, advice, now.choice))
   } else if advice.recommended is some(best) {
     result.starts_with(instruction(night, advice, best))
@@ -23,17 +23,15 @@ pub fn text(night: Night, run: Run, advice: Advice, lists_all: Bool) -> Text {
   // Whatever its verdict, the current setting is never shown without a warning if it lacks photons,
   // or is stable and hasn't settled.
   claim if advice.current is some(now) {
-    (star, trial) = (advice.candidates[now.choice.star], now.choice.trial)
-    delay = night.control.delay_frames
-    if not (star.photon_rate / F64(trial.speed) >= night.sensor.min_photons) {
+    if not now.has_photons {
       result.contains(current_starved)
-    } else if is_stable(trial.gain, delay) and not trial.has_settled(delay, run) {
+    } else if now.is_stable and not now.choice.trial.has_settled(night.control.delay_frames, run) {
       result.contains(current_unsettled)
     }
   }
 
   var sections = List<Text>()
-  if advice.current is some(now) and now.verdict is :kept {
+  if advice.current is some(now) and now.verdict() is :kept {
     sections.push(instruction_to_keep(night, advice, now.choice))
     sections.push(budget(night, advice, now.choice.trial))
   } else if advice.recommended is some(best) {
@@ -47,6 +45,22 @@ pub fn text(night: Night, run: Run, advice: Advice, lists_all: Bool) -> Text {
   sections.push(paragraph(remarks.below_table(night, run, advice)))
   sections.push(conditions(night, run, advice))
   joined(sections, "\n")
+}
+
+// The warnings about the current setting follow from its photons and its gain themselves, and not
+// just from what the advice says of them.
+pub proof fn current_is_warned_of(night: Night, run: Run, lists_all: Bool) {
+  claim if advise(night, run) returns advice {
+    if advice.current is some(now) {
+      (star, trial) = (advice.candidates[now.choice.star], now.choice.trial)
+      delay = night.control.delay_frames
+      if not (star.photon_rate / F64(trial.speed) >= night.sensor.min_photons) {
+        text(night, run, advice, lists_all).contains(current_starved)
+      } else if is_stable(trial.gain, delay) and not trial.has_settled(delay, run) {
+        text(night, run, advice, lists_all).contains(current_unsettled)
+      }
+    }
+  }
 }
 
 fn paragraph(lines: [Text]) -> Text {

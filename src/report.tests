@@ -1,9 +1,8 @@
 // The tests of the lines below the table are in remarks.tests.
-import ./advice { Current }
 import ./night { Control, Telescope }
 import ./sample_reports {
-  brief_report, candidates_that_tried, neighbor, on_first_star, sample_advice, sample_run,
-  sample_trial, several_stars, unlisted_trial,
+  brief_report, candidates_that_tried, current_with, neighbor, on_first_star, sample_advice,
+  sample_run, sample_trial, several_stars, unlisted_trial,
 }
 import ./samples { small_night, with_stars }
 
@@ -69,7 +68,7 @@ test "with guide_stars, it names the star, and has a row for each that was tried
 
 test "a setting that's kept gets the first line and the budget, and the rest is unchanged" {
   before = Advice { ..sample_advice(), recommended: each(sample_advice().recommended, none) }
-  current = Current { choice: on_first_star(unlisted_trial(1600)), verdict: :kept }
+  current = current_with(:kept, on_first_star(unlisted_trial(1600)))
   (_, rest) = text(small_night(), sample_run, before, lists_all: false).cut_text("The best gain at")
   expect text(small_night(), sample_run, Advice { ..before, current }, lists_all: false) == """
     Keep the loop at 400 Hz with a gain of 0.35.
@@ -94,7 +93,7 @@ test "the printed gain reads back as exactly the one that passed the check" (gai
 
 test "with guide_stars, a setting that's kept is named with its own star" {
   (tonight, advice) = several_stars()
-  current = Current { choice: Choice { star: 3, trial: unlisted_trial(1600) }, verdict: :kept }
+  current = current_with(:kept, Choice { star: 3, trial: unlisted_trial(1600) })
   expect text(tonight, sample_run, Advice { ..advice, current }, lists_all: false).lines()[0]
     == "Keep guiding on dim, with the loop at 400 Hz and a gain of 0.35."
 }

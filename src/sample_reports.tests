@@ -1,5 +1,5 @@
 // What the tests of the report share, which is mostly advice with made-up round numbers.
-import ./advice { Advice, Candidate, Choice }
+import ./advice { Advice, Candidate, Choice, Current, Verdict }
 import ./blur { Blur, Variance }
 import ./night { Control, Magnitude, Name, Night, Speed, Star }
 import ./report
@@ -73,6 +73,18 @@ pub fn advice_from_one_trial(speed: Speed, gain: Gain) -> Advice {
 // Returns a setting that isn't among the sample's trials, and leaves this much lag.
 pub fn unlisted_trial(lag: Variance) -> Trial {
   Trial { speed: 400, gain: 0.35, blur: Blur { lag, noise: 2500, offset: 0, detail: 14_400 } }
+}
+
+// Returns a current setting that fails no condition for staying but the one that this verdict
+// names.
+pub fn current_with(verdict: Verdict, choice: Choice) -> Current {
+  Current {
+    choice,
+    is_sharp_enough: verdict is not :too_blurry,
+    is_stable: verdict is not :unstable,
+    has_photons: verdict is not :starved,
+    beats_flat: verdict is not :no_better_than_flat,
+  }
 }
 
 pub fn neighbor(take name: Name, magnitude: Magnitude = 11.0) -> Star {
