@@ -3,6 +3,7 @@ import unicode
 import ./advice { Advice, Candidate, Choice, advise }
 import ./air
 import ./blur { strehl_ratio }
+import ./joining { joined, paragraph }
 import ./night { Night }
 import ./remarks { current_starved, current_unsettled }
 import ./simulation { Run, Trial }
@@ -59,34 +60,6 @@ pub proof fn current_is_warned_of(night: Night, run: Run, lists_all: Bool) {
       } else if is_stable(trial.gain, delay) and not trial.has_settled(delay, run) {
         text(night, run, advice, lists_all).contains(current_unsettled)
       }
-    }
-  }
-}
-
-fn paragraph(lines: [Text]) -> Text {
-  claim every line in lines { result.contains(line) }
-
-  joined(lines.map(line => "{line}\n"), "")
-}
-
-// Joins the parts, and loses nothing that they say.
-fn joined(parts: [Text], separator: Str) -> Text {
-  claim if parts.size > 0 { result.starts_with(parts[0]) }
-  claim every part in parts {
-    every words: Text {
-      if part.contains(words) { result.contains(words) }
-    }
-  }
-
-  proof join_keeps_parts(parts.map(part => part.bytes), separator)
-  parts.join(separator)
-}
-
-proof fn join_keeps_parts(parts: [[u8]], separator: [u8]) {
-  claim if parts.size > 0 { parts.join(separator).starts_with(parts[0]) }
-  claim every part in parts {
-    every words: Text {
-      if part.contains(words) { parts.join(separator).contains(words) }
     }
   }
 }
