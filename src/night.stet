@@ -47,7 +47,9 @@ pub fn Night.stars(self) -> List<Star> {
 
   if @guide_stars is some(listed) { return copy listed }
   lone = @guide_star else panic("a night has one or the other")
-  [Star { name: "this star", magnitude: lone.magnitude, offset_arcsec: 0.0, toward_deg: 0.0 }]
+
+  // A Star needs a name, but this one is never printed or looked up.
+  [Star { name: "unnamed", magnitude: lone.magnitude, offset_arcsec: 0.0, toward_deg: 0.0 }]
 }
 
 // Returns the position among `stars()` of the one that the loop is guiding on now.

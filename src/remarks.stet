@@ -6,7 +6,7 @@ import ./night { Night }
 import ./sensor { has_enough_photons, top_speed }
 import ./simulation { Baselines, Run }
 import ./stability { Delay, highest_gain, runaway_gain }
-import ./wording { rms }
+import ./wording { Wording, rms }
 
 pub fn below_table(night: Night, run: Run, advice: Advice) -> List<Text> {
   why_current_is_not_kept(advice)
@@ -68,9 +68,10 @@ fn starved_speed_lines(night: Night, advice: Advice) -> List<Text> {
   var lines = List<Text>()
   for candidate in advice.candidates {
     if candidate.starved_speeds.is_empty() { continue }
+    name = Wording(night).name_of(candidate.star)
     speeds = candidate.starved_speeds.map(speed => "{speed}").join(", ")
     lines.push(
-      "The sensor's least photon count is {least}, which {candidate.star.name} gives up to "
+      "The sensor's least photon count is {least}, which {name} gives up to "
         + "{top_speed(candidate.photon_rate, least)} Hz. Faster speeds weren't tried: {speeds}."
     )
   }

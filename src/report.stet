@@ -8,15 +8,17 @@ import ./night { Night }
 import ./remarks { current_starved, current_unsettled }
 import ./simulation { Run, Trial }
 import ./stability { is_stable }
-import ./wording { rms }
+import ./wording { Wording, rms }
 
 // With `lists_all`, the table has every trial, and not just the best for each star or speed.
 pub fn text(night: Night, run: Run, advice: Advice, lists_all: Bool) -> Text {
   // The first line gives the star and setting to keep or to change to, or says that there's none.
   claim if advice.current is some(now) and now.verdict() is :kept {
-    result.starts_with(instruction_to_keep(night, advice, now.choice))
+    star = advice.candidates[now.choice.star].star
+    result.starts_with(Wording(night).instruction(star, now.choice.trial, is_kept: true))
   } else if advice.recommended is some(best) {
-    result.starts_with(instruction(night, advice, best))
+    star = advice.candidates[best.star].star
+    result.starts_with(Wording(night).instruction(star, best.trial, is_kept: false))
   } else {
     result.starts_with("No recommendation: ")
   }
@@ -32,12 +34,10 @@ pub fn text(night: Night, run: Run, advice: Advice, lists_all: Bool) -> Text {
   }
 
   var sections = List<Text>()
-  if advice.current is some(now) and now.verdict() is :kept {
-    sections.push(instruction_to_keep(night, advice, now.choice))
-    sections.push(budget(night, advice, now.choice.trial))
-  } else if advice.recommended is some(best) {
-    sections.push(instruction(night, advice, best))
-    sections.push(budget(night, advice, best.trial))
+  if advice.advised() is some(told) {
+    star = advice.candidates[told.star].star
+    sections.push(Wording(night).instruction(star, told.trial, advice.keeps_current()))
+    sections.push(budget(night, advice, told.trial))
   } else {
     sections.push("No recommendation: {refusal(night, advice)}.\n")
   }
@@ -68,29 +68,13 @@ fn has_trials(advice: Advice) -> Bool {
   advice.candidates.any(candidate => not candidate.trials.is_empty())
 }
 
-fn instruction(night: Night, advice: Advice, best: Choice) -> Text {
-  setting = "the loop at {best.trial.speed} Hz with a gain of {best.trial.gain}"
-  if not night.has_star_list() { return "Run {setting}.\n" }
-  "Guide on {advice.candidates[best.star].star.name}, and run {setting}.\n"
-}
-
-fn instruction_to_keep(night: Night, advice: Advice, current: Choice) -> Text {
-  (speed, gain) = (current.trial.speed, current.trial.gain)
-  if not night.has_star_list() {
-    return "Keep the loop at {speed} Hz with a gain of {gain}.\n"
-  }
-
-  name = advice.candidates[current.star].star.name
-  "Keep guiding on {name}, with the loop at {speed} Hz and a gain of {gain}.\n"
-}
-
 fn refusal(night: Night, advice: Advice) -> Text {
   if not night.control.gains.any(gain => is_stable(gain, night.control.delay_frames)) {
     return "no gain passes the delay stability check"
   }
 
   if not has_trials(advice) {
-    return "{if night.has_star_list() { "every" } else { "the" }} star is too faint for every speed"
+    return "{Wording(night).all_stars} is too faint for every speed"
   }
 
   "no setting does better than a flat mirror, which leaves {rms(advice.baselines.flat)} nm rms"
@@ -100,16 +84,16 @@ fn strehl(night: Night, trial: Trial) -> Text {
   strehl_ratio(trial.blur.total(), night.telescope.science_wavelength_nm).to_fixed(2)
 }
 
-fn budget(night: Night, advice: Advice, best: Trial) -> Text {
-  blur = best.blur
+fn budget(night: Night, advice: Advice, advised: Trial) -> Text {
+  blur = advised.blur
   summary = "That leaves {rms(blur.total())} nm rms of the air's {rms(advice.baselines.flat)} nm, "
-    + "for a Strehl ratio of {strehl(night, best)} at {night.telescope.science_wavelength_nm} nm.\n"
+    + "for a Strehl ratio of {strehl(night, advised)} at {night.telescope.science_wavelength_nm} nm.\n"
   (lag, noise, offset, detail) = blur.percents() else return summary
   var rows: List<List<Text>> = [
     budget_row("lag", blur.lag, lag),
     budget_row("noise", blur.noise, noise),
   ]
-  if night.has_star_list() { rows.push(budget_row("star offset", blur.offset, offset)) }
+  if Wording(night).compares_stars { rows.push(budget_row("star offset", blur.offset, offset)) }
   rows.push(budget_row("mirror detail", blur.detail, detail))
   summary + unicode.format_table(rows, [:left, :right, :right, :left])
 }

@@ -85,8 +85,11 @@ test "a setting that's kept gets the first line and the budget, and the rest is 
 // The first line and the budget.
 
 test "the printed gain reads back as exactly the one that passed the check" (gain: stability.Gain) {
-  line =
-    instruction(small_night(), sample_advice(), on_first_star(Trial { ..sample_trial(0), gain }))
+  line = Wording.one_star.instruction(
+    small_night().stars()[0],
+    Trial { ..sample_trial(0), gain },
+    is_kept: false,
+  )
   expect line.trim_prefix("Run the loop at 200 Hz with a gain of ").trim_suffix(".\n").to_float()
     == gain
 }
