@@ -1,14 +1,14 @@
 // Words the advice for the operator.
 import unicode
-import ./advice { Advice, Candidate, Choice, advise }
+import ./advice { Advice, advise }
 import ./air
-import ./blur { strehl_ratio }
 import ./joining { joined, paragraph }
 import ./night { Night }
 import ./remarks { current_starved, current_unsettled }
 import ./simulation { Run, Trial }
 import ./stability { is_stable }
-import ./wording { Wording, rms }
+import ./trial_table
+import ./wording { Wording, rms, strehl }
 
 // With `lists_all`, the table has every trial, and not just the best for each star or speed.
 pub fn text(night: Night, run: Run, advice: Advice, lists_all: Bool) -> Text {
@@ -42,7 +42,7 @@ pub fn text(night: Night, run: Run, advice: Advice, lists_all: Bool) -> Text {
     sections.push("No recommendation: {refusal(night, advice)}.\n")
   }
 
-  if has_trials(advice) { sections.push(trial_table(night, advice, lists_all)) }
+  if has_trials(advice) { sections.push(trial_table.text(night, advice, lists_all)) }
   sections.push(paragraph(remarks.below_table(night, run, advice)))
   sections.push(conditions(night, run, advice))
   joined(sections, "\n")
@@ -80,10 +80,6 @@ fn refusal(night: Night, advice: Advice) -> Text {
   "no setting does better than a flat mirror, which leaves {rms(advice.baselines.flat)} nm rms"
 }
 
-fn strehl(night: Night, trial: Trial) -> Text {
-  strehl_ratio(trial.blur.total(), night.telescope.science_wavelength_nm).to_fixed(2)
-}
-
 fn budget(night: Night, advice: Advice, advised: Trial) -> Text {
   blur = advised.blur
   summary = "That leaves {rms(blur.total())} nm rms of the air's {rms(advice.baselines.flat)} nm, "
@@ -100,85 +96,6 @@ fn budget(night: Night, advice: Advice, advised: Trial) -> Text {
 
 fn budget_row(cause: Str, variance: Int, percent: Int) -> List<Text> {
   ["  {cause}", "{rms(variance)} nm", "{percent}%", "#".repeat(percent.ceil_div(2))]
-}
-
-fn sharpest(trials: [Trial]) -> Trial {
-  copy trials.min_by(trial => trial.blur.total()) else panic("it's given at least one")
-}
-
-// Returns the trials that get a row in the table, in order.
-fn shown(night: Night, advice: Advice, lists_all: Bool) -> List<Choice> {
-  var choices = List<Choice>()
-  for star, candidate in advice.candidates {
-    if candidate.trials.is_empty() { continue }
-    trials: List<Trial> = if lists_all {
-      copy candidate.trials
-    } else if night.has_star_list() {
-      [sharpest(candidate.trials)]
-    } else {
-      candidate.trials.chunks_by(trial => trial.speed).map(sharpest)
-    }
-
-    choices.append(trials.map(trial => Choice { star, trial }))
-  }
-
-  // The sort is stable, so stars that tie stay in the file's order.
-  if night.has_star_list() and not lists_all {
-    choices.sort_by(choice => choice.trial.blur.total())
-  }
-
-  choices
-}
-
-// The table's columns, of which two are only shown if there's a list of stars.
-table Column | heading: Str | align: unicode.Align | needs_star_list: Bool {
-  star       | "star"       | :left                | true
-  speed      | "Hz"         | :right               | false
-  photons    | "photons"    | :right               | false
-  gain       | "gain"       | :right               | false
-  blur       | "blur"       | :right               | false
-  lag        | "lag"        | :right               | false
-  noise      | "noise"      | :right               | false
-  offset     | "offset"     | :right               | true
-  detail     | "detail"     | :right               | false
-  strehl     | "Strehl"     | :right               | false
-}
-
-fn Column.cell(self, night: Night, candidate: Candidate, trial: Trial) -> Text {
-  match self {
-    :star => candidate.star.name
-    :speed => "{trial.speed}"
-    :photons => (candidate.photon_rate / F64(trial.speed)).to_fixed(1)
-    :gain => "{trial.gain}"
-    :blur => rms(trial.blur.total())
-    :lag => rms(trial.blur.lag)
-    :noise => rms(trial.blur.noise)
-    :offset => rms(trial.blur.offset)
-    :detail => rms(trial.blur.detail)
-    :strehl => strehl(night, trial)
-  }
-}
-
-fn trial_table(night: Night, advice: Advice, lists_all: Bool) -> Text {
-  columns = Column.all.filter(column => night.has_star_list() or not column.needs_star_list)
-  var rows: List<List<Text>> = [columns.map(column => copy column.heading)]
-  for choice in shown(night, advice, lists_all) {
-    var row =
-      columns.map(column => column.cell(night, advice.candidates[choice.star], choice.trial))
-    if advice.recommended == choice { row.push("<- best") }
-    rows.push(row)
-  }
-
-  title = if lists_all {
-    "Every stable setting"
-  } else if night.has_star_list() {
-    "The best setting for each star"
-  } else {
-    "The best gain at each speed"
-  }
-
-  "{title} (photons for each lenslet and frame, blur in nm rms):\n"
-    + unicode.format_table(rows, columns.map(column => column.align))
 }
 
 fn conditions(night: Night, run: Run, advice: Advice) -> Text {

@@ -1,4 +1,5 @@
 // The tests of the lines below the table are in remarks.tests.
+import ./advice { Choice }
 import ./night { Control, Telescope }
 import ./sample_reports {
   brief_report, candidates_that_tried, current_with, neighbor, on_first_star, sample_advice,
@@ -146,7 +147,7 @@ test "the full table has every trial" {
 
 test "the full table goes star by star, in the file's order" {
   (tonight, advice) = several_stars()
-  expect trial_table(tonight, advice, lists_all: true) == """
+  expect trial_table.text(tonight, advice, lists_all: true) == """
     Every stable setting (photons for each lenslet and frame, blur in nm rms):
     star      Hz  photons  gain  blur  lag  noise  offset  detail  Strehl
     HD 1234  200    150.0   0.2   517   30     40     500     120    0.11

@@ -1,5 +1,6 @@
 // The words that the parts of the report share, and all that depend on whether the night has a
 // `guide_star` or a list of `guide_stars`.
+import ./blur { strehl_ratio }
 import ./night { Night, Star }
 import ./simulation { Trial }
 
@@ -34,3 +35,7 @@ pub fn Wording.instruction(self, star: Star, trial: Trial, is_kept: Bool) -> Tex
 
 // Returns a variance as the root mean square, in whole nanometers.
 pub fn rms(variance: Int) -> Text { F64(variance).sqrt().to_fixed(0) }
+
+pub fn strehl(night: Night, trial: Trial) -> Text {
+  strehl_ratio(trial.blur.total(), night.telescope.science_wavelength_nm).to_fixed(2)
+}
