@@ -2,7 +2,7 @@
 import ./blur { Variance }
 import ./night { MinPhotons, Night, Speed, Star }
 import ./sensor { has_enough_photons }
-import ./simulation { Baselines, Rig, Run, TargetBlurs, Trial }
+import ./simulation { Baselines, Rig, Run, Sweep, Trial }
 import ./stability { Delay, Gain, is_stable, textbook_limit }
 
 pub data Advice {
@@ -148,43 +148,34 @@ fn distinct_speeds(speeds: [Speed]) -> List<Speed> {
   distinct
 }
 
-// Tries a star at each of the speeds with each of the gains.
-fn try_settings(
-  rig: Rig,
-  star: Star,
-  speeds: [Speed],
-  gains: [Gain],
-  baselines: Baselines,
-  edit known: TargetBlurs,
-) -> List<Trial> {
-  proved require rig.agrees_with(known, gains)
-  proved require is_rising(gains)
+// Tries a star at each of the speeds with each of the sweep's gains.
+fn try_settings(edit sweep: Sweep, star: Star, speeds: [Speed]) -> List<Trial> {
+  proved require is_rising(sweep.gains)
   proved require every j in 0..speeds.size {
     every i in 0..j { speeds[i] < speeds[j] }
   }
 
-  claim rig.agrees_with(known, gains)
   claim is_in_order(result)
   claim every speed in speeds {
-    every gain in gains { is_tried(result, speed, gain) }
+    every gain in sweep.gains { is_tried(result, speed, gain) }
   }
 
   claim every trial in result {
     speeds.has(trial.speed)
-      and gains.has(trial.gain)
-      and trial.blur == rig.plain_blur(star, trial.speed, trial.gain, baselines)
+      and sweep.gains.has(trial.gain)
+      and trial.blur == sweep.rig.plain_blur(star, trial.speed, trial.gain, sweep.baselines)
   }
 
   var trials = List<Trial>()
-  if gains.is_empty() { return trials }
+  if sweep.gains.is_empty() { return trials }
   for done, speed in speeds {
     invariant every trial in trials {
       speeds[..done].has(trial.speed)
-        and gains.has(trial.gain)
-        and trial.blur == rig.plain_blur(star, trial.speed, trial.gain, baselines)
+        and sweep.gains.has(trial.gain)
+        and trial.blur == sweep.rig.plain_blur(star, trial.speed, trial.gain, sweep.baselines)
     }
 
-    trials.append(rig.try_speed(star, speed, gains, baselines, edit known))
+    trials.append(sweep.try_speed(star, speed))
   }
 
   trials
@@ -217,33 +208,23 @@ spec fn Candidate.is_genuine(self, rig: Rig, baselines: Baselines) -> Bool {
 }
 
 // Tries a star at each of the speeds that it has the photons for.
-fn try_star(
-  rig: Rig,
-  star: Star,
-  speeds: [Speed],
-  gains: [Gain],
-  least: MinPhotons,
-  baselines: Baselines,
-  edit known: TargetBlurs,
-) -> Candidate {
-  proved require rig.agrees_with(known, gains)
-  proved require is_rising(gains)
+fn try_star(edit sweep: Sweep, star: Star, speeds: [Speed], least: MinPhotons) -> Candidate {
+  proved require is_rising(sweep.gains)
   proved require every j in 0..speeds.size {
     every i in 0..j { speeds[i] < speeds[j] }
   }
 
-  claim rig.agrees_with(known, gains)
   claim identical(result.star, star)
-  claim result.is_complete(speeds, gains, least)
-  claim result.is_genuine(rig, baselines)
+  claim result.is_complete(speeds, sweep.gains, least)
+  claim result.is_genuine(sweep.rig, sweep.baselines)
 
   // The simulated sensor works however few photons it gets, so its blur wouldn't show a lost spot.
-  photon_rate = rig.sensor.photons(star.magnitude, 1.0)
+  photon_rate = sweep.rig.sensor.photons(star.magnitude, 1.0)
   usable_speeds = speeds.filter(speed => has_enough_photons(photon_rate, speed, least))
   Candidate {
     star,
     photon_rate,
-    trials: try_settings(rig, star, usable_speeds, gains, baselines, edit known),
+    trials: try_settings(edit sweep, star, usable_speeds),
     starved_speeds: speeds.filter(speed => not has_enough_photons(photon_rate, speed, least)),
   }
 }
@@ -297,10 +278,7 @@ fn try_current(night: Night, rig: Rig, baselines: Baselines, best: Choice?) -> C
   setting = try night.control.current
   at = night.current_star()
   star = night.stars()[at]
-
-  // What's known from the listed settings is for other gains.
-  var known: TargetBlurs = Map()
-  trial = rig.try_speed(star, setting.speed_hz, [setting.gain], baselines, edit known)[0]
+  trial = Sweep(rig, baselines, [setting.gain]).try_speed(star, setting.speed_hz)[0]
   photon_rate = rig.sensor.photons(star.magnitude, 1.0)
   has_photons = has_enough_photons(photon_rate, trial.speed, night.sensor.min_photons)
   Current(Choice { star: at, trial }, best, night.control.delay_frames, has_photons, baselines.flat)
@@ -509,19 +487,18 @@ pub fn advise(night: Night, run: Run) -> Advice {
   stable_gains = gains.filter(gain => is_stable(gain, delay))
   rig = Rig.new(night, run)
   baselines = rig.baselines()
-  var candidates = List<Candidate>(), known: TargetBlurs = Map()
+  var candidates = List<Candidate>(), sweep = Sweep(rig, baselines, stable_gains)
   least = night.sensor.min_photons
   stars = night.stars()
   for done, star in stars {
-    invariant rig.agrees_with(known, stable_gains)
     invariant candidates.size == done
     invariant every i, candidate in candidates {
       identical(candidate.star, stars[i])
-        and candidate.is_complete(speeds, stable_gains, least)
+        and candidate.is_complete(speeds, sweep.gains, least)
         and candidate.is_genuine(rig, baselines)
     }
 
-    candidates.push(try_star(rig, star, speeds, stable_gains, least, baselines, edit known))
+    candidates.push(try_star(edit sweep, star, speeds, least))
   }
 
   recommended = choose(candidates, delay, baselines.flat)

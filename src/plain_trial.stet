@@ -70,14 +70,6 @@ pub spec fn Rig.plain_blur(
   Blur.divide(noisy, quiet, @plain_quiet(target, speed, gain), baselines.instant)
 }
 
-// Whether all the blurs that are known are those of the plain loops on the target.
-pub spec fn Rig.agrees_with(self, known: TargetBlurs, gains: [Gain]) -> Bool {
-  every speed, blurs in known {
-    blurs.size == gains.size
-      and every i, blur in blurs { blur == @plain_quiet(target, speed, gains[i]) }
-  }
-}
-
 // Whether a frame holds the readings that belong to its number.
 spec fn Frame.is_genuine(self, rig: Rig, star: Star, speed: Speed) -> Bool {
   identical(@quiet[..], rig.plain_reading(star, speed, @number, :quiet))

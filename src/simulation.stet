@@ -275,46 +275,51 @@ fn Rig.run_loops(self, star: Star, speed: Speed, gains: [Gain]) -> List<Outcome>
 // The target itself, as a guide. Only its noiseless loops are used, so any magnitude would do.
 const target = Star { name: "target", magnitude: 0.0, offset_arcsec: 0.0, toward_deg: 0.0 }
 
-// For each speed so far, the blur that each gain leaves without noise when it's guided on the
-// target. That's the same for every star, so it's only simulated once.
-pub type TargetBlurs = Map<Speed, List<Variance>>
+// Tries any stars and speeds on one rig, with one list of gains.
+pub type Sweep {
+  pub readonly rig: read Rig,
+  pub readonly baselines: Baselines,
+  pub readonly gains: List<Gain>,
+
+  // For each speed so far, the blur that each gain leaves without noise when it's guided on the
+  // target. That's the same for every star, so it's only simulated once.
+  target_blurs: Map<Speed, List<Variance>>,
+}
+  claim every speed, blurs in @target_blurs {
+    blurs.size == @gains.size
+      and every i, blur in blurs { blur == @rig.plain_quiet(target, speed, @gains[i]) }
+  }
+
+pub fn Sweep.new(rig: Rig, baselines: Baselines, take gains: List<Gain>) -> Sweep {
+  Sweep { rig, baselines, gains, target_blurs: Map() }
+}
 
 // Tries one star at one speed with each of the gains.
-pub fn Rig.try_speed(
-  self,
-  star: Star,
-  speed: Speed,
-  gains: [Gain],
-  baselines: Baselines,
-  edit known: TargetBlurs,
-) -> List<Trial> {
-  proved require @agrees_with(known, gains)
-  claim @agrees_with(known, gains)
-
+pub fn Sweep.try_speed(edit self, star: Star, speed: Speed) -> List<Trial> {
   // Each trial has the blur of a plain loop with the speed and gain that it's labeled with.
-  claim result.size == gains.size
+  claim result.size == @gains.size
   claim every i, trial in result {
     trial.speed == speed
-      and identical(trial.gain, gains[i])
-      and trial.blur == @plain_blur(star, speed, gains[i], baselines)
+      and identical(trial.gain, @gains[i])
+      and trial.blur == @rig.plain_blur(star, speed, @gains[i], @baselines)
   }
 
-  outcomes = @run_loops(star, speed, gains)
-  prove every gain in gains {
+  outcomes = @rig.run_loops(star, speed, @gains)
+  prove every gain in @gains {
     if star.offset_arcsec == 0.0 {
-      @plain_quiet(star, speed, gain) == @plain_quiet(target, speed, gain)
+      @rig.plain_quiet(star, speed, gain) == @rig.plain_quiet(target, speed, gain)
     }
   } by {
-    same_without_noise(self, star, speed, gain)
+    same_without_noise(@rig, star, speed, gain)
   }
 
-  on_target = known.get_or_insert_by(speed, () => {
+  on_target = @target_blurs.get_or_insert_by(speed, () => {
     if star.offset_arcsec == 0.0 { return outcomes.map(outcome => outcome.quiet) }
-    @run_loops(target, speed, gains).map(outcome => outcome.quiet)
+    @rig.run_loops(target, speed, @gains).map(outcome => outcome.quiet)
   })
 
-  List.filled_by(gains.size, i => {
-    blur = Blur.divide(outcomes[i].noisy, outcomes[i].quiet, on_target[i], baselines.instant)
-    Trial { speed, gain: gains[i], blur }
+  List.filled_by(@gains.size, i => {
+    blur = Blur.divide(outcomes[i].noisy, outcomes[i].quiet, on_target[i], @baselines.instant)
+    Trial { speed, gain: @gains[i], blur }
   })
 }

@@ -3,10 +3,8 @@ import ./samples { ShortDelay, height_at, plain_slopes, small_json, small_night 
 
 const short_run = Run { seed: 1, seconds: 0.4, snapshot_count: 24 }
 
-// Tries one star, with nothing known from any other.
 fn Rig.try_gains(self, star: Star, speed: Speed, gains: [Gain]) -> List<Trial> {
-  var known: TargetBlurs = Map()
-  @try_speed(star, speed, gains, @baselines(), edit known)
+  Sweep(self, @baselines(), gains).try_speed(star, speed)
 }
 
 // The small night's star.
