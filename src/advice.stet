@@ -1,4 +1,6 @@
 // Tries the night's stars and settings, and chooses one of each.
+part advice_rules
+
 import ./blur { Variance }
 import ./night { MinPhotons, Night, Speed, Star }
 import ./sensor { has_enough_photons }
@@ -105,28 +107,8 @@ fn choose(candidates: [Candidate], delay: Delay, flat: Variance) -> Choice? {
   chosen
 }
 
-spec fn is_tried(trials: [Trial], speed: Speed, gain: Gain) -> Bool {
-  any trial in trials { trial.speed == speed and trial.gain == gain }
-}
-
-spec fn is_before(a: Trial, b: Trial) -> Bool {
-  a.speed < b.speed or (a.speed == b.speed and a.gain < b.gain)
-}
-
-spec fn is_in_order(trials: [Trial]) -> Bool {
-  every j in 0..trials.size {
-    every i in 0..j { is_before(trials[i], trials[j]) }
-  }
-}
-
-spec fn is_rising(gains: [Gain]) -> Bool {
-  every j in 0..gains.size {
-    every i in 0..j { gains[i] < gains[j] }
-  }
-}
-
 fn distinct_gains(gains: [Gain]) -> List<Gain> {
-  claim is_rising(result)
+  claim gains_rise(result)
   claim every gain in gains { result.has(gain) }
   claim every gain in result { gains.has(gain) }
 
@@ -136,10 +118,7 @@ fn distinct_gains(gains: [Gain]) -> List<Gain> {
 }
 
 fn distinct_speeds(speeds: [Speed]) -> List<Speed> {
-  claim every j in 0..result.size {
-    every i in 0..j { result[i] < result[j] }
-  }
-
+  claim speeds_rise(result)
   claim every speed in speeds { result.has(speed) }
   claim every speed in result { speeds.has(speed) }
 
@@ -150,10 +129,7 @@ fn distinct_speeds(speeds: [Speed]) -> List<Speed> {
 
 // Tries a star at each of the speeds with each of the sweep's gains.
 fn try_settings(edit sweep: Sweep, star: Star, speeds: [Speed]) -> List<Trial> {
-  proved require is_rising(sweep.gains)
-  proved require every j in 0..speeds.size {
-    every i in 0..j { speeds[i] < speeds[j] }
-  }
+  proved require speeds_rise(speeds) and gains_rise(sweep.gains)
 
   claim is_in_order(result)
   claim every speed in speeds {
@@ -181,38 +157,9 @@ fn try_settings(edit sweep: Sweep, star: Star, speeds: [Speed]) -> List<Trial> {
   trials
 }
 
-// Whether the star was tried with each gain at each speed that it has the photons for, and at no
-// other setting, and the other speeds are those that it's said to be too faint for.
-spec fn Candidate.is_complete(self, speeds: [Speed], gains: [Gain], least: MinPhotons) -> Bool {
-  is_in_order(@trials)
-    and every speed in speeds {
-      if @photon_rate / F64(speed) >= least {
-        every gain in gains { is_tried(@trials, speed, gain) }
-      } else {
-        @starved_speeds.has(speed)
-      }
-    }
-    and every trial in @trials {
-      speeds.has(trial.speed) and gains.has(trial.gain) and @photon_rate / F64(trial.speed) >= least
-    }
-    and every speed in @starved_speeds {
-      speeds.has(speed) and not (@photon_rate / F64(speed) >= least)
-    }
-}
-
-// Whether the photons and the blurs are those of this star on this rig.
-spec fn Candidate.is_genuine(self, rig: Rig, baselines: Baselines) -> Bool {
-  identical(@photon_rate, rig.sensor.photons(@star.magnitude, 1.0)) and every trial in @trials {
-    trial.blur == rig.plain_blur(@star, trial.speed, trial.gain, baselines)
-  }
-}
-
 // Tries a star at each of the speeds that it has the photons for.
 fn try_star(edit sweep: Sweep, star: Star, speeds: [Speed], least: MinPhotons) -> Candidate {
-  proved require is_rising(sweep.gains)
-  proved require every j in 0..speeds.size {
-    every i in 0..j { speeds[i] < speeds[j] }
-  }
+  proved require speeds_rise(speeds) and gains_rise(sweep.gains)
 
   claim identical(result.star, star)
   claim result.is_complete(speeds, sweep.gains, least)
@@ -271,7 +218,11 @@ fn try_current(night: Night, rig: Rig, baselines: Baselines, best: Choice?) -> C
     (star, trial) = (night.stars()[now.choice.star], now.choice.trial)
     (now.verdict() is :kept)
       == (is_useful(trial, night.control.delay_frames, baselines.flat)
-        and rig.sensor.photons(star.magnitude, 1.0) / F64(trial.speed) >= night.sensor.min_photons
+        and gets_photons(
+          rig.sensor.photons(star.magnitude, 1.0),
+          trial.speed,
+          night.sensor.min_photons,
+        )
         and if best is some(rival) { is_within_5_percent(trial, rival.trial) })
   }
 
@@ -282,11 +233,6 @@ fn try_current(night: Night, rig: Rig, baselines: Baselines, best: Choice?) -> C
   photon_rate = rig.sensor.photons(star.magnitude, 1.0)
   has_photons = has_enough_photons(photon_rate, trial.speed, night.sensor.min_photons)
   Current(Choice { star: at, trial }, best, night.control.delay_frames, has_photons, baselines.flat)
-}
-
-// Whether a trial's rms blur is at most 105% of another's. Both sides are squared.
-spec fn is_within_5_percent(trial: Trial, other: Trial) -> Bool {
-  100 * 100 * trial.blur.total() <= 105 * 105 * other.blur.total()
 }
 
 pub fn advise(night: Night, run: Run) -> Advice {
@@ -305,7 +251,8 @@ pub fn advise(night: Night, run: Run) -> Advice {
     every candidate in result.candidates {
       every speed in control.speeds_hz {
         every gain in control.gains {
-          if candidate.photon_rate / F64(speed) >= stated_least and is_stable(gain, stated_delay) {
+          if gets_photons(candidate.photon_rate, speed, stated_least)
+              and is_stable(gain, stated_delay) {
             is_tried(candidate.trials, speed, gain)
           }
         }
@@ -318,7 +265,7 @@ pub fn advise(night: Night, run: Run) -> Advice {
     every candidate in result.candidates {
       is_in_order(candidate.trials) and every trial in candidate.trials {
         control.speeds_hz.has(trial.speed)
-          and candidate.photon_rate / F64(trial.speed) >= stated_least
+          and gets_photons(candidate.photon_rate, trial.speed, stated_least)
           and control.gains.has(trial.gain)
           and is_stable(trial.gain, stated_delay)
       }
@@ -337,7 +284,8 @@ pub fn advise(night: Night, run: Run) -> Advice {
   claim if succeeds {
     every candidate in result.candidates {
       every speed in candidate.starved_speeds {
-        control.speeds_hz.has(speed) and not (candidate.photon_rate / F64(speed) >= stated_least)
+        control.speeds_hz.has(speed)
+          and not gets_photons(candidate.photon_rate, speed, stated_least)
       }
     }
   }
@@ -345,7 +293,8 @@ pub fn advise(night: Night, run: Run) -> Advice {
   claim if succeeds {
     every candidate in result.candidates {
       every speed in control.speeds_hz {
-        candidate.photon_rate / F64(speed) >= stated_least or candidate.starved_speeds.has(speed)
+        gets_photons(candidate.photon_rate, speed, stated_least)
+          or candidate.starved_speeds.has(speed)
       }
     }
   }
@@ -375,7 +324,7 @@ pub fn advise(night: Night, run: Run) -> Advice {
   claim if Rig.new(night, run) returns stated_rig {
     if succeeds and result.recommended is some(best) {
       magnitude = night.stars()[best.star].magnitude
-      stated_rig.sensor.photons(magnitude, 1.0) / F64(best.trial.speed) >= stated_least
+      gets_photons(stated_rig.sensor.photons(magnitude, 1.0), best.trial.speed, stated_least)
     }
   }
 
@@ -440,7 +389,7 @@ pub fn advise(night: Night, run: Run) -> Advice {
   claim if succeeds and result.current is some(now) {
     (candidate, trial) = (result.candidates[now.choice.star], now.choice.trial)
     now.is_stable == is_stable(trial.gain, stated_delay)
-      and now.has_photons == (candidate.photon_rate / F64(trial.speed) >= stated_least)
+      and now.has_photons == gets_photons(candidate.photon_rate, trial.speed, stated_least)
   }
 
   // It's kept just if it could be recommended, and its rms blur is at most 5% above any best's.
@@ -448,7 +397,7 @@ pub fn advise(night: Night, run: Run) -> Advice {
     if succeeds and result.current is some(now) {
       (star, trial) = (night.stars()[now.choice.star], now.choice.trial)
       is_usable = is_stable(trial.gain, stated_delay)
-        and stated_rig.sensor.photons(star.magnitude, 1.0) / F64(trial.speed) >= stated_least
+        and gets_photons(stated_rig.sensor.photons(star.magnitude, 1.0), trial.speed, stated_least)
         and trial.blur.total() < result.baselines.flat
       (now.verdict() is :kept)
         == (is_usable
@@ -462,7 +411,7 @@ pub fn advise(night: Night, run: Run) -> Advice {
     if succeeds and result.advised() is some(told) {
       magnitude = night.stars()[told.star].magnitude
       told.trial.gain < textbook_limit(stated_delay)
-        and stated_rig.sensor.photons(magnitude, 1.0) / F64(told.trial.speed) >= stated_least
+        and gets_photons(stated_rig.sensor.photons(magnitude, 1.0), told.trial.speed, stated_least)
         and told.trial.blur.total() < result.baselines.flat
         and every candidate in result.candidates {
           every trial in candidate.trials { is_within_5_percent(told.trial, trial) }
