@@ -206,24 +206,9 @@ fn Current.new(
 fn try_current(night: Night, rig: Rig, baselines: Baselines, best: Choice?) -> Current? {
   claim (result is none) == (night.control.current is none)
   claim if result is some(now) {
-    (star, trial) = (night.stars()[now.choice.star], now.choice.trial)
-    now.choice.star == night.current_star()
-      and night.control.current is some(stated)
-      and trial.speed == stated.speed_hz
-      and identical(trial.gain, stated.gain)
-      and trial.blur == rig.plain_blur(star, trial.speed, trial.gain, baselines)
-  }
-
-  claim if result is some(now) {
-    (star, trial) = (night.stars()[now.choice.star], now.choice.trial)
-    (now.verdict() is :kept)
-      == (is_useful(trial, night.control.delay_frames, baselines.flat)
-        and gets_photons(
-          rig.sensor.photons(star.magnitude, 1.0),
-          trial.speed,
-          night.sensor.min_photons,
-        )
-        and if best is some(rival) { is_within_5_percent(trial, rival.trial) })
+    now.is_as_stated(night)
+      and now.is_genuine(night, rig, baselines)
+      and now.is_kept_just_if_due(best, baselines.flat)
   }
 
   setting = try night.control.current
@@ -246,29 +231,11 @@ pub fn advise(night: Night, run: Run) -> Advice {
       and every i, candidate in result.candidates { identical(candidate.star, night.stars()[i]) }
   }
 
-  // Each star is tried at every speed that it has the photons for, with every stable gain.
+  // Each is tried once with every stable gain at every speed that it has the photons for.
   claim if succeeds {
+    stable = control.gains.filter(gain => is_stable(gain, stated_delay))
     every candidate in result.candidates {
-      every speed in control.speeds_hz {
-        every gain in control.gains {
-          if gets_photons(candidate.photon_rate, speed, stated_least)
-              and is_stable(gain, stated_delay) {
-            is_tried(candidate.trials, speed, gain)
-          }
-        }
-      }
-    }
-  }
-
-  // Nothing else is tried, and nothing is tried twice.
-  claim if succeeds {
-    every candidate in result.candidates {
-      is_in_order(candidate.trials) and every trial in candidate.trials {
-        control.speeds_hz.has(trial.speed)
-          and gets_photons(candidate.photon_rate, trial.speed, stated_least)
-          and control.gains.has(trial.gain)
-          and is_stable(trial.gain, stated_delay)
-      }
+      candidate.is_complete(control.speeds_hz, stable, stated_least)
     }
   }
 
@@ -280,42 +247,12 @@ pub fn advise(night: Night, run: Run) -> Advice {
     }
   }
 
-  // The speeds that were left out for a star are those that it doesn't have the photons for.
-  claim if succeeds {
-    every candidate in result.candidates {
-      every speed in candidate.starved_speeds {
-        control.speeds_hz.has(speed)
-          and not gets_photons(candidate.photon_rate, speed, stated_least)
-      }
-    }
-  }
-
-  claim if succeeds {
-    every candidate in result.candidates {
-      every speed in control.speeds_hz {
-        gets_photons(candidate.photon_rate, speed, stated_least)
-          or candidate.starved_speeds.has(speed)
-      }
-    }
-  }
-
-  // The photons are those that this night's sensor detects from that star.
-  claim if Rig.new(night, run) returns stated_rig {
-    succeeds and every candidate in result.candidates {
-      identical(candidate.photon_rate, stated_rig.sensor.photons(candidate.star.magnitude, 1.0))
-    }
-  }
-
-  // Each blur is that of a plain loop with the trial's star and setting, on the rig for this night
-  // and run.
+  // The photons and the blurs are those of the rig for this night and run.
   claim if Rig.new(night, run) returns stated_rig {
     succeeds
       and result.baselines == stated_rig.baselines()
       and every candidate in result.candidates {
-        every trial in candidate.trials {
-          trial.blur
-            == stated_rig.plain_blur(candidate.star, trial.speed, trial.gain, result.baselines)
-        }
+        candidate.is_genuine(stated_rig, result.baselines)
       }
   }
 
@@ -338,70 +275,23 @@ pub fn advise(night: Night, run: Run) -> Advice {
     best.trial.gain < textbook_limit(stated_delay)
   }
 
-  // The advice is one of its star's trials. It beats a flat mirror, and no trial of any star beats
-  // it.
-  claim if succeeds and result.recommended is some(best) {
-    best.star < result.candidates.size
-      and result.candidates[best.star].trials.has(best.trial)
-      and best.trial.blur.total() < result.baselines.flat
-      and every candidate in result.candidates {
-        every trial in candidate.trials { best.trial.blur.total() <= trial.blur.total() }
-      }
-  }
-
-  // A tie goes to the star listed first, then the lower speed, and then the lower gain.
-  claim if succeeds and result.recommended is some(best) {
-    every star, candidate in result.candidates {
-      every trial in candidate.trials {
-        if star < best.star or (star == best.star and is_before(trial, best.trial)) {
-          best.trial.blur.total() < trial.blur.total()
-        }
-      }
+  // The sharpest trial is recommended, and the first of them in a tie, if it beats a flat mirror.
+  claim if succeeds {
+    match result.recommended {
+      some(best) =>
+        best.is_sharpest_of(result.candidates) and best.trial.blur.total() < result.baselines.flat
+      none => none_beats_flat(result.candidates, result.baselines.flat)
     }
   }
 
-  // There's no advice only if no trial of any star beats a flat mirror.
-  claim if succeeds and result.recommended is none {
-    every candidate in result.candidates {
-      every trial in candidate.trials { trial.blur.total() >= result.baselines.flat }
-    }
-  }
-
-  // The current setting is tried just if there is one, with its stated star, speed and gain.
+  // Any current setting is tried, and is kept just if it could be recommended and is within 5% of
+  // any best.
   claim if succeeds { (result.current is none) == (control.current is none) }
-  claim if succeeds and result.current is some(now) {
-    now.choice.star < result.candidates.size
-      and control.current is some(stated)
-      and now.choice.trial.speed == stated.speed_hz
-      and now.choice.trial.gain == stated.gain
-      and if night.has_star_list() { stated.star == result.candidates[now.choice.star].star.name }
-  }
-
-  // Its blur is that of the same plain loop as a listed setting's.
   claim if Rig.new(night, run) returns stated_rig {
     if succeeds and result.current is some(now) {
-      (star, trial) = (night.stars()[now.choice.star], now.choice.trial)
-      trial.blur == stated_rig.plain_blur(star, trial.speed, trial.gain, result.baselines)
-    }
-  }
-
-  // It's said to be stable, or to have the photons, just if it is or has, whatever its verdict.
-  claim if succeeds and result.current is some(now) {
-    (candidate, trial) = (result.candidates[now.choice.star], now.choice.trial)
-    now.is_stable == is_stable(trial.gain, stated_delay)
-      and now.has_photons == gets_photons(candidate.photon_rate, trial.speed, stated_least)
-  }
-
-  // It's kept just if it could be recommended, and its rms blur is at most 5% above any best's.
-  claim if Rig.new(night, run) returns stated_rig {
-    if succeeds and result.current is some(now) {
-      (star, trial) = (night.stars()[now.choice.star], now.choice.trial)
-      is_usable = is_stable(trial.gain, stated_delay)
-        and gets_photons(stated_rig.sensor.photons(star.magnitude, 1.0), trial.speed, stated_least)
-        and trial.blur.total() < result.baselines.flat
-      (now.verdict() is :kept)
-        == (is_usable
-          and if result.recommended is some(best) { is_within_5_percent(trial, best.trial) })
+      now.is_as_stated(night)
+        and now.is_genuine(night, stated_rig, result.baselines)
+        and now.is_kept_just_if_due(result.recommended, result.baselines.flat)
     }
   }
 

@@ -65,3 +65,54 @@ spec fn Candidate.is_genuine(self, rig: Rig, baselines: Baselines) -> Bool {
     trial.blur == rig.plain_blur(@star, trial.speed, trial.gain, baselines)
   }
 }
+
+// Whether this is one of its star's trials, and no trial of any star beats it. A tie goes to the
+// star listed first, then the lower speed, and then the lower gain.
+spec fn Choice.is_sharpest_of(self, candidates: [Candidate]) -> Bool {
+  @star < candidates.size
+    and candidates[@star].trials.has(@trial)
+    and every star, candidate in candidates {
+      every other in candidate.trials {
+        if star < @star or (star == @star and is_before(other, @trial)) {
+          @trial.blur.total() < other.blur.total()
+        } else {
+          @trial.blur.total() <= other.blur.total()
+        }
+      }
+    }
+}
+
+spec fn none_beats_flat(candidates: [Candidate], flat: Variance) -> Bool {
+  every candidate in candidates {
+    every trial in candidate.trials { trial.blur.total() >= flat }
+  }
+}
+
+// Whether it has the star, the speed and the gain that the night says are running.
+spec fn Current.is_as_stated(self, night: Night) -> Bool {
+  night.control.current is some(stated)
+    and @choice.star < night.stars().size
+    and @choice.trial.speed == stated.speed_hz
+    and identical(@choice.trial.gain, stated.gain)
+    and if night.has_star_list() { stated.star == night.stars()[@choice.star].name }
+}
+
+// Whether its blur is that of the same plain loop as a listed setting's, and it's said to be
+// stable, or to have the photons, just if it is or has.
+spec fn Current.is_genuine(self, night: Night, rig: Rig, baselines: Baselines) -> Bool {
+  star = night.stars().get(@choice.star) else return false
+  (trial, photon_rate) = (@choice.trial, rig.sensor.photons(star.magnitude, 1.0))
+  trial.blur == rig.plain_blur(star, trial.speed, trial.gain, baselines)
+    and @is_stable == is_stable(trial.gain, night.control.delay_frames)
+    and @has_photons == gets_photons(photon_rate, trial.speed, night.sensor.min_photons)
+}
+
+// Whether it's kept just if it could be recommended, and its rms blur is at most 5% above any
+// best's.
+spec fn Current.is_kept_just_if_due(self, best: Choice?, flat: Variance) -> Bool {
+  (@verdict() is :kept)
+    == (@is_stable
+      and @has_photons
+      and @choice.trial.blur.total() < flat
+      and if best is some(rival) { is_within_5_percent(@choice.trial, rival.trial) })
+}
