@@ -1,5 +1,5 @@
 // Tries the night's stars and settings, and chooses one of each.
-part advice_rules
+part advice_corollaries, advice_rules
 
 import ./blur { Variance }
 import ./night { MinPhotons, Night, Speed, Star }
@@ -220,10 +220,17 @@ fn try_current(night: Night, rig: Rig, baselines: Baselines, best: Choice?) -> C
   Current(Choice { star: at, trial }, best, night.control.delay_frames, has_photons, baselines.flat)
 }
 
+// Its claims are the main rules. advice_rules.stet defines their terms, and advice_corollaries.stet
+// has what follows from them.
 pub fn advise(night: Night, run: Run) -> Advice {
   spec stated_delay = night.control.delay_frames
   spec control = night.control
   spec stated_least = night.sensor.min_photons
+
+  // A gain that fails the delay stability check is never recommended.
+  claim if succeeds and result.recommended is some(best) {
+    is_stable(best.trial.gain, stated_delay)
+  }
 
   // The candidates are the night's stars, in the file's order.
   claim if succeeds {
@@ -247,32 +254,15 @@ pub fn advise(night: Night, run: Run) -> Advice {
     }
   }
 
-  // The photons and the blurs are those of the rig for this night and run.
+  // It fails just if there's no rig for this night and run. The photons and blurs are that rig's.
   claim if Rig.new(night, run) returns stated_rig {
     succeeds
       and result.baselines == stated_rig.baselines()
       and every candidate in result.candidates {
         candidate.is_genuine(stated_rig, result.baselines)
       }
-  }
-
-  // A star is never recommended at a speed that gives a lenslet fewer photons than the sensor's
-  // least.
-  claim if Rig.new(night, run) returns stated_rig {
-    if succeeds and result.recommended is some(best) {
-      magnitude = night.stars()[best.star].magnitude
-      gets_photons(stated_rig.sensor.photons(magnitude, 1.0), best.trial.speed, stated_least)
-    }
-  }
-
-  // A gain that fails the delay stability check is never recommended.
-  claim if succeeds and result.recommended is some(best) {
-    is_stable(best.trial.gain, stated_delay)
-  }
-
-  // Whatever that check does, the advice never makes the loop run away.
-  claim if succeeds and result.recommended is some(best) {
-    best.trial.gain < textbook_limit(stated_delay)
+  } else {
+    fails
   }
 
   // The sharpest trial is recommended, and the first of them in a tie, if it beats a flat mirror.
@@ -292,29 +282,6 @@ pub fn advise(night: Night, run: Run) -> Advice {
       now.is_as_stated(night)
         and now.is_genuine(night, stated_rig, result.baselines)
         and now.is_kept_just_if_due(result.recommended, result.baselines.flat)
-    }
-  }
-
-  // Whether it's kept or new, what the operator is told to run doesn't run away, has the photons
-  // and beats a flat mirror. Nothing that was tried is much sharper.
-  claim if Rig.new(night, run) returns stated_rig {
-    if succeeds and result.advised() is some(told) {
-      magnitude = night.stars()[told.star].magnitude
-      told.trial.gain < textbook_limit(stated_delay)
-        and gets_photons(stated_rig.sensor.photons(magnitude, 1.0), told.trial.speed, stated_least)
-        and told.trial.blur.total() < result.baselines.flat
-        and every candidate in result.candidates {
-          every trial in candidate.trials { is_within_5_percent(told.trial, trial) }
-        }
-    }
-  }
-
-  // The operator is never told to open the loop for the setting that's already running.
-  claim if succeeds and result.current is some(now) and result.recommended is some(best) {
-    if now.choice.star == best.star
-        and now.choice.trial.speed == best.trial.speed
-        and now.choice.trial.gain == best.trial.gain {
-      now.verdict() is :kept
     }
   }
 
