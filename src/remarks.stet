@@ -9,7 +9,16 @@ import ./stability { Delay, highest_gain, runaway_gain }
 import ./wording { Wording, rms }
 
 pub fn below_table(night: Night, run: Run, advice: Advice) -> List<Text> {
-  why_current_is_not_kept(advice)
+  // A current setting that lacks photons, or is stable and hasn't settled, has its warning.
+  claim if advice.current is some(now) {
+    if not now.has_photons {
+      result.has(current_starved)
+    } else if now.is_stable and not now.choice.trial.has_settled(night.control.delay_frames, run) {
+      result.has(current_unsettled)
+    }
+  }
+
+  lines = why_current_is_not_kept(advice)
     + current_blur_warning(night, run, advice)
     + stability_check_lines(night, advice)
     + starved_speed_lines(night, advice)
@@ -17,6 +26,10 @@ pub fn below_table(night: Night, run: Run, advice: Advice) -> List<Text> {
     + list_end_cautions(night, advice)
     + settling_caution(night, run, advice)
     + high_air_warning(night, run, advice)
+
+  // This spares the prover from looking into the other lines.
+  prove every line in current_blur_warning(night, run, advice) { lines.has(line) }
+  lines
 }
 
 // Gives the blur of a current setting that isn't kept, and the reason if that blur isn't it.
@@ -38,8 +51,8 @@ pub const current_starved =
   "The current setting has too few photons, so expect more blur than that."
 
 pub const current_unsettled =
-  "The run is too short for the current setting to settle, so its blur may "
-    + "be wrong. Raise --seconds."
+  "The run is too short for the current setting to settle, so its blur may be wrong. "
+    + "Raise --seconds."
 
 // Says if the current setting's blur can't be trusted, whether or not it's kept.
 fn current_blur_warning(night: Night, run: Run, advice: Advice) -> List<Text> {

@@ -5,7 +5,7 @@ import ./air
 import ./joining { joined, paragraph }
 import ./night { Night }
 import ./remarks { current_starved, current_unsettled }
-import ./simulation { Run, Trial }
+import ./simulation { Rig, Run, Trial }
 import ./stability { is_stable }
 import ./trial_table
 import ./wording { Wording, rms, strehl }
@@ -23,15 +23,8 @@ pub fn text(night: Night, run: Run, advice: Advice, lists_all: Bool) -> Text {
     result.starts_with("No recommendation: ")
   }
 
-  // Whatever its verdict, the current setting is never shown without a warning if it lacks photons,
-  // or is stable and hasn't settled.
-  claim if advice.current is some(now) {
-    if not now.has_photons {
-      result.contains(current_starved)
-    } else if now.is_stable and not now.choice.trial.has_settled(night.control.delay_frames, run) {
-      result.contains(current_unsettled)
-    }
-  }
+  // No remark or warning is left out.
+  claim every line in remarks.below_table(night, run, advice) { result.contains(line) }
 
   var sections = List<Text>()
   if advice.advised() is some(told) {
@@ -48,18 +41,19 @@ pub fn text(night: Night, run: Run, advice: Advice, lists_all: Bool) -> Text {
   joined(sections, "\n")
 }
 
-// The warnings about the current setting follow from its photons and its gain themselves, and not
-// just from what the advice says of them.
+// Whatever its verdict, the current setting is never shown without a warning if it lacks photons,
+// or is stable and hasn't settled.
 pub proof fn current_is_warned_of(night: Night, run: Run, lists_all: Bool) {
-  claim if advise(night, run) returns advice {
-    if advice.current is some(now) {
-      (star, trial) = (advice.candidates[now.choice.star], now.choice.trial)
-      delay = night.control.delay_frames
-      if not (star.photon_rate / F64(trial.speed) >= night.sensor.min_photons) {
-        text(night, run, advice, lists_all).contains(current_starved)
-      } else if is_stable(trial.gain, delay) and not trial.has_settled(delay, run) {
-        text(night, run, advice, lists_all).contains(current_unsettled)
-      }
+  claim if advise(night, run) returns advice
+      and Rig.new(night, run) returns _
+      and text(night, run, advice, lists_all) returns report
+      and advice.current is some(now) {
+    (star, trial) = (advice.candidates[now.choice.star], now.choice.trial)
+    delay = night.control.delay_frames
+    if not (star.photon_rate / F64(trial.speed) >= night.sensor.min_photons) {
+      report.contains(current_starved)
+    } else if is_stable(trial.gain, delay) and not trial.has_settled(delay, run) {
+      report.contains(current_unsettled)
     }
   }
 }
