@@ -97,6 +97,11 @@ fn choose(candidates: [Candidate], delay: Delay, flat: Variance) -> Choice? {
     }
   }
 
+  // This is `advise`'s rule for the best, which is quicker to prove here.
+  claim if result is some(best) and candidates.all(each => each.is_fit_to_rank(delay)) {
+    best.is_sharpest_of(candidates)
+  }
+
   var chosen: Choice? = none
   for star, candidate in candidates {
     trial = recommend(candidate.trials, delay, flat) else continue

@@ -66,17 +66,23 @@ spec fn Candidate.is_genuine(self, rig: Rig, baselines: Baselines) -> Bool {
   }
 }
 
+// Whether its trials are in order, and all pass the stability check.
+spec fn Candidate.is_fit_to_rank(self, delay: Delay) -> Bool {
+  is_in_order(@trials) and every trial in @trials { is_stable(trial.gain, delay) }
+}
+
 // Whether this is one of its star's trials, and no trial of any star beats it. A tie goes to the
 // star listed first, then the lower speed, and then the lower gain.
 spec fn Choice.is_sharpest_of(self, candidates: [Candidate]) -> Bool {
   @star < candidates.size
     and candidates[@star].trials.has(@trial)
+    and every candidate in candidates {
+      every other in candidate.trials { @trial.blur.total() <= other.blur.total() }
+    }
     and every star, candidate in candidates {
       every other in candidate.trials {
         if star < @star or (star == @star and is_before(other, @trial)) {
           @trial.blur.total() < other.blur.total()
-        } else {
-          @trial.blur.total() <= other.blur.total()
         }
       }
     }
