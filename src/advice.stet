@@ -312,6 +312,8 @@ pub fn advise(night: Night, run: Run) -> Advice {
     candidates.push(try_star(edit sweep, star, speeds, least))
   }
 
+  // Without this, the rule for the best takes the prover a long search.
+  prove candidates.all(each => each.is_fit_to_rank(delay))
   recommended = choose(candidates, delay, baselines.flat)
   Advice {
     recommended,
